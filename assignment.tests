@@ -44,3 +44,65 @@ test "no assignment beats the best one" (seed: Int, field_count: Few, column_cou
   expect all.has(best)
   expect all.map(other => added_up(gains, other)).max() == added_up(gains, best)
 }
+
+test "a swap that costs exactly the margin contends, and one that costs more doesn't" {
+  gains = gains_of([[50, 45], [45, 50]])
+  held = Contender { choice: 0, shortfall: 0 }
+  expect solve(gains, 10).contenders[0] == [held, Contender { choice: 1, shortfall: 10 }]
+  expect solve(gains, 9).contenders[0] == [held]
+}
+
+test "a field's close second doesn't contend if another field needs that column" {
+  expect solve(gains_of([[50, 49], [-50, 50]]), 10).contenders[0].size == 1
+}
+
+test "a rotation of three columns contends though no swap of two does" {
+  solution = solve(gains_of([[50, 49, -50], [-50, 50, 49], [49, -50, 50]]), 10)
+  expect solution.contenders[0].has(Contender { choice: 1, shortfall: 3 })
+}
+
+test "the contenders are the choices of the assignments within the margin" (
+  seed: Int,
+  field_count: Few,
+  column_count: Few,
+  margin: u8,
+) {
+  gains = random_gains(seed, field_count, column_count)
+  solution = solve(gains, margin)
+  all = all_assignments(field_count, column_count).map(other => (other, added_up(gains, other)))
+  top = all.map(each => each.1).max() else panic("the empty assignment is always there")
+
+  for field in 0..field_count {
+    var expected = List<Contender>()
+    for choice in List.filled_by(column_count, column => some(Int(column))) + [none] {
+      reached = all.filter_map(((other, sum)) => if other[field] == choice { sum } else { none })
+      shortfall = top - (reached.max() else panic("a field can make any choice"))
+      if shortfall <= margin { expected.push(Contender { choice, shortfall }) }
+    }
+
+    expect solution.contenders[field] == expected
+  }
+}
+
+// These tables are too large to try every assignment of, and have longer chains of moves.
+test "a shortfall is what solving again with that choice forced loses" {
+  (field_count, column_count) = each((14, 14), (10, 16), (16, 10))
+  gains = random_gains(each(0..6), field_count, column_count)
+  solution = solve(gains, 1000)
+  top = added_up(gains, solution.best)
+
+  for field, contenders in solution.contenders {
+    expect contenders.size == column_count + 1
+    for contender in contenders {
+      var others = copy gains.rows, forced = 0
+      _ = others.remove(field)
+      if contender.choice is some(column) {
+        forced = gains.rows[field][column]
+        for edit row in others { row[column] = 0 }
+      }
+
+      rest = Gains { column_count, rows: others }
+      expect contender.shortfall == top - forced - added_up(rest, best_assignment(rest))
+    }
+  }
+}
