@@ -1,0 +1,32 @@
+test "the style of a name doesn't change its words" {
+  name = each("First Name", "first_name", "firstName", "FIRST-NAME", " first\u{a0}\nname: *")
+  expect split(name) == ["first", "name"]
+}
+
+test "an acronym and a number are words of their own" {
+  expect split("VATNumber") == ["vat", "number"]
+  expect split("customerID") == ["customer", "id"]
+  expect split("address12b") == ["address", "12", "b"]
+}
+
+test "accents, wide letters and invisible characters are ignored" {
+  expect split(each("Prénom", "Pre\u{301}nom", "\u{feff}prenom", "ＰＲＥＮＯＭ")) == ["prenom"]
+  expect split("Straße") == ["strasse"]
+  expect split("Owner’s name") == ["owners", "name"]
+}
+
+test "other scripts keep their words" {
+  expect split("Дата рождения") == ["дата", "рождения"]
+  expect split("ग्राहक नाम") == ["ग्राहक", "नाम"]
+  expect split("氏名") == ["氏名"]
+}
+
+test "a symbol that means something is a word" {
+  expect split(each("Order #", "Order No.", "order_nr")) == ["order", "number"]
+  expect split("Discount%") == ["discount", "percent"]
+  expect split("Price (€)") == ["price", "€"]
+}
+
+test "punctuation alone has no words" { expect split(each("", "  ", "--", "?")).is_empty() }
+
+test "no word is blank" (text: Text) { expect split(text).all(word => not word.is_blank()) }
