@@ -1,0 +1,162 @@
+// Scores how much a heading reads like a field's name or alias.
+
+import spelling
+import unicode
+import ./words
+
+pub type Points = Int where 0 <= it <= 50
+
+// The bands are far enough apart that, with the default margin, a heading that says the same thing
+// beats one that only resembles it.
+const same_spelling = 50
+const same_words = 45
+const least_resemblance = 17
+const most_resemblance = 32
+const most_disagreement = 10
+
+// What a pair of words adds to the overlap of two phrases, in percent of a word.
+const same_word = 100
+const similar_word = 80
+
+// Anything shorter is too likely to be another word.
+const shortest_prefix = 3
+const shortest_misspelled_word = 5
+
+const fillers: List<Text> = ["of", "the"]
+
+// A heading or a name, prepared once so that it can be compared many times.
+pub type Phrase { words: List<Text>, spelling: Text, initials: Text }
+
+pub fn Phrase.new(text: Str) -> Phrase {
+  all = words.split(text)
+  Phrase {
+    words: all.filter(word => not fillers.has(word)),
+    spelling: run_together(all),
+    initials: all.map(word => copy unicode.first_graphemes(word, 1)).join(""),
+  }
+}
+
+// Keeps "E-mail" and "Email" the same, but "Q1.1" and "Q11" apart.
+fn run_together(all: [Text]) -> Text {
+  var joined = ""
+  for at, word in all {
+    if at > 0 and is_number(all[at - 1]) and is_number(word) { joined.add(".") }
+    joined.add(word)
+  }
+
+  joined
+}
+
+pub fn points(heading: Phrase, name: Phrase) -> Points {
+  if heading.spelling.is_empty() or name.spelling.is_empty() { return 0 }
+  if heading.spelling == name.spelling { return same_spelling }
+  if is_acronym(heading, name) or is_acronym(name, heading) { return resemblance(similar_word) }
+
+  word_points(compounded(heading.words, name.words), compounded(name.words, heading.words))
+}
+
+fn word_points(take ours: List<Text>, take theirs: List<Text>) -> Points {
+  word_count = ours.size + theirs.size
+  same = remove_pairs(edit ours, edit theirs, is_same_word)
+  similar = remove_pairs(edit ours, edit theirs, is_similar_word)
+  if same + similar == 0 { return 0 }
+  if 2 * same == word_count { return same_words }
+
+  // "Work email" says more than "email" does, but it contradicts "home email".
+  overlap = 2 * (same * same_word + similar * similar_word) / word_count
+  if ours.is_empty() or theirs.is_empty() {
+    resemblance(overlap)
+  } else {
+    most_disagreement * overlap / 100
+  }
+}
+
+fn resemblance(overlap: Int) -> Points {
+  least_resemblance + (most_resemblance - least_resemblance) * overlap / 100
+}
+
+// Joins two neighbors wherever the other phrase writes them as one word, as in "zip code".
+fn compounded(ours: [Text], theirs: [Text]) -> List<Text> {
+  var joined = List<Text>(), at = 0
+  while at < ours.size {
+    decreases ours.size - at
+
+    if ours.get(at + 1) is some(next) and theirs.any(word => is_compound(word, ours[at], next)) {
+      joined.push(ours[at] + next)
+      at += 2
+    } else {
+      joined.push(ours[at])
+      at += 1
+    }
+  }
+
+  joined
+}
+
+fn is_compound(word: Str, first: Str, second: Str) -> Bool {
+  word.starts_with(first) and not is_number(word) and is_same_word(word, first + second)
+}
+
+// Pairs off words that match, removes them from both lists, and returns the number of pairs.
+fn remove_pairs(
+  edit ours: List<Text>,
+  edit theirs: List<Text>,
+  matches: fn(Str, Str) -> Bool,
+) -> Int {
+  size_before = theirs.size
+  for at in reverse 0..theirs.size {
+    partner = ours.find_where(word => matches(word, theirs[at])) else continue
+    _ = ours.remove(partner)
+    _ = theirs.remove(at)
+  }
+
+  size_before - theirs.size
+}
+
+fn is_same_word(a: Str, b: Str) -> Bool { a == b or is_plural(a, b) or is_plural(b, a) }
+
+fn is_plural(word: Str, singular: Str) -> Bool {
+  if singular.size < 2 { return false }
+  if word.strip_prefix(singular) is some(ending) {
+    return ending == "s" or (ending == "es" and singular.last_bytes(1) is "s" | "x" | "h")
+  }
+
+  word.strip_suffix("ies") is some(stem) and singular.strip_suffix("y") == stem
+}
+
+// Numbers are never similar, since "2024" and "2025" are different columns.
+fn is_similar_word(a: Str, b: Str) -> Bool {
+  if a.get(0) != b.get(0) or is_number(a) { return false }
+  is_abbreviation(a, b) or is_abbreviation(b, a) or is_typo(a, b)
+}
+
+// An abbreviation is the start of the word, as in "desc", or some of its consonants, as in "qty".
+fn is_abbreviation(short: Str, word: Str) -> Bool {
+  if word.starts_with(short) { return short.char_count() >= shortest_prefix }
+  if short.size < 2 or not short.is_ascii() { return false }
+
+  var rest = word.bytes
+  for at, letter in short.bytes {
+    if at > 0 and "aeiou".bytes.has(letter) { return false }
+    found = rest.find(letter) else return false
+    rest = rest[found + 1..]
+  }
+
+  true
+}
+
+// Both ends have to be right, which keeps "employer" from passing for "employee".
+fn is_typo(a: Str, b: Str) -> Bool {
+  a.chars.first() == b.chars.first()
+    and a.chars.last() == b.chars.last()
+    and max(a.char_count(), b.char_count()) >= shortest_misspelled_word
+    and spelling.distance(a, b, 1) is not none
+}
+
+fn is_acronym(short: Phrase, long: Phrase) -> Bool {
+  short.spelling == long.initials
+    and short.spelling.char_count() >= shortest_prefix
+    and not long.words.any(word => is_number(word))
+}
+
+fn is_number(word: Str) -> Bool { word.chars.first() is some(c) and unicode.is_digit(c) }

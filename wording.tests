@@ -1,0 +1,74 @@
+fn compare(heading: Str, name: Str) -> Int { points(Phrase(heading), Phrase(name)) }
+
+test "the same letters score in full, however they're spaced" {
+  (heading, name) = each(
+    ("E-mail", "email"),
+    ("FIRSTNAME", "first_name"),
+    ("Address1", "address 1"),
+    ("Order #", "order_number"),
+    ("The", "the"),
+  )
+
+  expect compare(heading, name) == 50
+}
+
+test "word order, plurals and filler words cost little" {
+  (heading, name) = each(
+    ("Date of Birth", "birth_date"),
+    ("Notes", "note"),
+    ("Categories", "category"),
+    ("Addresses", "address"),
+    ("Customer IDs", "customer_id"),
+    ("Zip code (billing)", "billing_zipcode"),
+  )
+
+  expect compare(heading, name) == 45
+}
+
+test "a typo or an abbreviation only resembles the name" {
+  (heading, name) = each(
+    ("Adress", "address"),
+    ("Emial", "email"),
+    ("Горад", "город"),
+    ("Qty", "quantity"),
+    ("Description", "desc"),
+    ("DOB", "date of birth"),
+    ("County", "country"),
+    ("Planes", "plan"),
+  )
+
+  expect compare(heading, name) == 29
+}
+
+test "each extra word lowers the resemblance" {
+  expect compare("E-mail address", "email") == 26
+  expect compare("Main contact email", "email") == 24
+  expect compare("Name", "first name") == 26
+}
+
+test "headings that disagree on a word score little" {
+  (heading, name) = each(
+    ("Last name", "first name"),
+    ("Address 2", "address 1"),
+    ("Sales 10000", "sales 1000"),
+    ("Discount %", "discount $"),
+    ("Max quantity", "min quantity"),
+    ("Employer phone", "employee phone"),
+  )
+
+  expect compare(heading, name) == 5
+}
+
+test "two numbers don't run together into one" { expect compare("Q1.1", "Q11") == 4 }
+
+test "unrelated or blank headings score nothing" {
+  (heading, name) =
+    each(("City", "email"), ("Date", "data"), ("Idea", "id"), ("", "email"), ("", ""), ("--", "?"))
+
+  expect compare(heading, name) == 0
+}
+
+test "any two texts can be compared, and a text with words matches itself" (a: Text, b: Text) {
+  expect compare(a, b) <= compare(a, a)
+  expect compare(a, a) == if words.split(a).is_empty() { 0 } else { 50 }
+}
