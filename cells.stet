@@ -1,0 +1,104 @@
+// Scores how well a column's sample cells fit a field's type.
+
+import text_search
+import unicode
+import ./dates
+import ./numbers
+
+// The type of a field's values. `one_of` lists them, and ignores their case and accents.
+pub type Kind = text | integer | number | boolean | date | email | phone | url | one_of(List<Text>)
+
+pub type Points = Int where 0 <= it <= 50
+
+// What a column gets when its cells say nothing either way.
+const no_evidence = 25
+
+// What it gets when half of them fit.
+const half_fit = 10
+
+// What it gets when all of them fit. That says more for a type that few columns would fit by
+// chance.
+table full_fit(kind: Kind) -> Points {
+  :text                           => no_evidence
+  :integer or :number or :boolean => 35
+  :date or :email or :phone or :url or :one_of(_) => 50
+}
+
+const placeholders: List<Text> = ["", "-", "n/a", "#n/a", "null"]
+const booleans: List<Text> = ["true", "false", "yes", "no", "t", "f", "y", "n", "1", "0", "x"]
+
+// Returns a column's cells that hold something, trimmed. A row may be too short to have one.
+pub fn samples(rows: [List<Text>], column: Size) -> List<Str> {
+  rows
+    .filter_map(row => unicode.trim(try row.get(column)))
+    .filter(cell => not is_among(cell, placeholders))
+}
+
+pub fn points(kind: Kind, cells: [Str]) -> Points {
+  if kind is :text or cells.is_empty() { return no_evidence }
+
+  // The points rise slowly up to a half, since a column that mostly doesn't fit is probably
+  // another.
+  percent = 100 * count_fitting(kind, cells) / cells.size
+  if percent <= 50 { return half_fit * percent / 50 }
+  half_fit + (full_fit(kind) - half_fit) * (percent - 50) / 50
+}
+
+fn count_fitting(kind: Kind, cells: [Str]) -> Size {
+  match kind {
+    :text => cells.size
+    :integer => cells.count(cell => numbers.is_integer(cell))
+    :number => cells.count(cell => numbers.is_number(cell))
+    :boolean => cells.count(cell => is_among(cell, booleans))
+    :date => cells.count(cell => dates.is_date(cell))
+    :email => cells.count(cell => is_email(cell))
+    :phone => cells.count(cell => is_phone(cell))
+    :url => cells.count(cell => is_url(cell))
+    :one_of(values) => {
+      keys = Set.of(values.map(value => text_search.fold(unicode.trim(value))))
+      cells.count(cell => keys.has(text_search.fold(cell)))
+    }
+  }
+}
+
+fn is_among(cell: Str, spellings: [Text]) -> Bool {
+  spellings.any(spelling => cell.equals_no_case_ascii(spelling))
+}
+
+fn is_email(cell: Str) -> Bool {
+  (user, rest) = cell.cut('@')
+  domain = rest else return false
+  not user.is_empty() and not user.chars.any(c => c.is_space() or c == ':') and is_domain(domain)
+}
+
+// The scheme may be left out, as in "example.com/shop".
+fn is_url(cell: Str) -> Bool {
+  if cell.chars.any(c => c.is_space()) { return false }
+  lower = cell.lower_ascii()
+  if (lower.strip_prefix("https://") else lower.strip_prefix("http://")) is some(rest) {
+    return not rest.is_empty()
+  }
+
+  is_domain(lower.cut('/').0)
+}
+
+fn is_domain(text: Str) -> Bool {
+  ending = text.cut_last('.').1 else return false
+  ending.size >= 2
+    and ending.chars.first() is some(first)
+    and unicode.is_letter(first)
+    and text.split('.').all(label => not label.is_empty())
+    and text.chars.all(c => c == '.' or c == '-' or unicode.is_letter(c) or c.is_digit())
+}
+
+// A whole number has 7 digits in a local call, and at most 15 by the international standard.
+fn is_phone(cell: Str) -> Bool {
+  number = cell.trim_prefix("+")
+  7 <= number.bytes.count(b => b.is_digit()) <= 15
+    and number.chars.all(
+      c => c.is_digit() or c.is_space() or c is '-' | '.' | '(' | ')' | '/' | '+'
+    )
+    and not number.starts_with("-")
+    and number.count(".") != 1  // That would be a decimal.
+    and not dates.is_date(cell)
+}
