@@ -1,0 +1,31 @@
+test "a score adds the wording's points to the cells'" {
+  fields = [Field { name: "email", kind: :email }, Field { name: "note" }]
+  scores = score_table(fields, ["Email", "Referrer", "Note"], [["?", "ann@example.com", ""]])
+  expect scores == [[50, 50, 25], [25, 25, 75]]
+}
+
+test "the closest alias counts" {
+  field = Field { name: "zip", aliases: ["postal code", "postcode"] }
+  expect score_table([field], ["Post Code", "ZIP"], []) == [[75, 75]]
+}
+
+test "fields with different lists of values don't share a fit" {
+  fields = [
+    Field { name: "a", kind: :one_of(["red"]) },
+    Field { name: "b", kind: :one_of(["big"]) },
+  ]
+  expect score_table(fields, [""], [["red"]]) == [[50], [0]]
+}
+
+test "a score depends only on its own field and column" (
+  fields: List<Field>,
+  headings: List<Text>,
+  rows: List<List<Text>>,
+) {
+  for at, scores in score_table(fields, headings, rows) {
+    for column, score in scores {
+      alone: List<List<Text>> = rows.map(row => [row.get(column) else ""])
+      expect score_table([fields[at]], [headings[column]], alone) == [[score]]
+    }
+  }
+}
