@@ -37,14 +37,19 @@ pub fn solve(gains: Gains, margin: Size) -> Solution {
 }
 
 fn best_assignment(gains: Gains) -> List<Choice> {
-  // The solver makes as many pairs as it can. So a pair that gains nothing is priced like an empty
-  // field, and dropped afterward.
-  costs = gains.rows.flat_map(row => row.map(gain => u32(max_gain - max(gain, 0))))
+  // The solver makes as many pairs as it can. So a pair that loses is priced like an empty field,
+  // and dropped afterward. An empty field costs a little more than a pair that breaks even, to
+  // favor the pair in a tie. The scale keeps those extras from adding up to a whole point.
+  scale = gains.rows.size + 1
+  costs = gains.rows.flat_map(row => {
+    row.map(gain => u32(if gain >= 0 { (max_gain - gain) * scale } else { max_gain * scale + 1 }))
+  })
+
   paired = graph.min_cost_assignment(gains.rows.size, gains.column_count, costs)
 
   List.filled_by(gains.rows.size, field => {
     column = Int(try paired[field])
-    if gains.rows[field][column] > 0 { some(column) } else { none }
+    if gains.rows[field][column] >= 0 { some(column) } else { none }
   })
 }
 

@@ -33,8 +33,9 @@ test "one strong match beats two weak ones" {
   expect best_assignment(gains_of([[50, 10], [10, -20]])) == [some(0), none]
 }
 
-test "a field stays empty if no column gains anything" {
-  expect best_assignment(gains_of([[0, -1000]])) == [none]
+test "a field takes a column that breaks even, but not one that loses" {
+  expect best_assignment(gains_of([[-1, 0]])) == [some(1)]
+  expect best_assignment(gains_of([[-1, -1000]])) == [none]
 }
 
 test "no assignment beats the best one" (seed: Int, field_count: Few, column_count: Few) {

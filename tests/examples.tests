@@ -1,0 +1,107 @@
+// Tables as customers send them, matched through the public interface.
+
+import columnmatch { Candidate, CloseCall, Field, Match, Matching, Options, match_columns }
+
+const email = Field { name: "email", kind: :email, is_required: true }
+const first_name = Field { name: "first_name", aliases: ["given name"], is_required: true }
+const last_name = Field { name: "last_name", aliases: ["surname"] }
+const quantity = Field { name: "quantity", kind: :integer }
+
+fn settled(matching: Matching) -> List<Text> {
+  matching.mapping.map((field, found) => "{field}={found.column}")
+}
+
+fn offered(matching: Matching) -> List<Text> {
+  matching.close_calls.map(call => "{call.field}={call.candidates.map(each => each.column)}")
+}
+
+test "names, aliases and abbreviations are matched, and other columns are left alone" {
+  matching = match_columns(
+    [email, first_name, last_name, quantity],
+    ["Qty", "SURNAME", "Comments", "E-mail Address", "Given Name"],
+    [["3", "Lee", "rush", "ann@example.com", "Ann"], ["1,200", "Roy", "", "N/A", "Bo"]],
+  )
+
+  expect settled(matching) == ["email=3", "first_name=4", "last_name=1", "quantity=0"]
+  expect matching.mapping.get("email") == Match { column: 3, score: 76 }
+  expect matching.column_for("quantity") == 0
+  expect matching.close_calls.is_empty() and matching.missing.is_empty()
+}
+
+test "two columns that suit a field about equally are a close call" {
+  matching = match_columns([email], ["Second work email", "Home email"], [["a@b.co", "c@d.co"]])
+  candidates: List<Candidate> = [
+    Candidate { column: 1, score: 76, shortfall: 0 },
+    Candidate { column: 0, score: 74, shortfall: 2 },
+  ]
+
+  expect matching.close_calls == [CloseCall { field: "email", suggestion: 1, candidates }]
+  expect matching.column_for("email") is none
+  expect matching.missing == ["email"]
+}
+
+test "two fields that want one column are both close calls, and it's suggested for one" {
+  matching = match_columns([first_name, last_name], ["Name"], [["Ann Lee"]])
+  expect offered(matching) == ["first_name=[0]", "last_name=[0]"]
+  expect matching.close_calls.filter_map(call => call.suggestion) == [0]
+}
+
+test "a repeated heading is a tie, even with no margin" {
+  matching = match_columns([last_name], ["Surname", "Surname"], [], options: Options { margin: 0 })
+  expect matching.mapping.is_empty() and matching.close_calls[0].candidates.size == 2
+}
+
+test "the cells decide between two columns with one heading" {
+  expect settled(match_columns([email], ["Email", "Email"], [["yes", "a@b.co"]])) == ["email=1"]
+}
+
+test "a column stops being a rival once it's clearly another field's" {
+  headings: List<Text> = ["Email address", "Billing email"]
+  rows: List<List<Text>> = [["a@b.co", "c@d.co"]]
+  billing = Field { name: "billing_email", kind: :email }
+  expect match_columns([email], headings, rows).mapping.is_empty()
+  expect settled(match_columns([email, billing], headings, rows)) == ["email=0", "billing_email=1"]
+}
+
+test "cells alone only make a suggestion" {
+  matching = match_columns([email], [each("Referrer", "")], [["ann@example.com"]])
+  expect matching.mapping.is_empty() and matching.close_calls[0].suggestion == 0
+}
+
+test "the right heading over cells of which half don't fit only makes a suggestion" {
+  matching = match_columns([email], ["Email"], [["ann@example.com"], ["yes"]])
+  expect matching.mapping.is_empty() and offered(matching) == ["email=[0]"]
+}
+
+test "a lookalike heading is never a confident match" {
+  (field, heading, cell) = each(
+    (Field { name: "country" }, "County", "Kent"),
+    (Field { name: "name" }, "Company name", "Acme"),
+    (Field { name: "order_date", kind: :date }, "Ship date", "2026-01-05"),
+    (Field { name: "billing_address_line" }, "Shipping address line", "1 High St"),
+    (email, "Email opt-in", "yes"),
+    (quantity, "ID", "17"),
+  )
+
+  expect match_columns([field], [heading], [[cell]]).mapping.is_empty()
+}
+
+test "only required fields are missing" {
+  matching = match_columns([email, last_name, first_name], ["Colour"], [["red"]])
+  expect matching.missing == ["email", "first_name"] and matching.close_calls.is_empty()
+}
+
+test "there may be no rows, no columns or no fields" {
+  expect settled(match_columns([email], ["Email"], [])) == ["email=0"]
+  expect match_columns([email], [], [["a@b.co"]]).missing == ["email"]
+  expect match_columns([], ["Email"], []).mapping.is_empty()
+}
+
+test "a lower empty score lets cells alone decide" {
+  options = Options { empty_score: 35 }
+  expect settled(match_columns([email], [""], [["a@b.co"]], options: options)) == ["email=0"]
+}
+
+test "two fields can't share a name" {
+  expect match_columns([email, last_name, email], [], []) fails :duplicate_field("email")
+}
