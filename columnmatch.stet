@@ -5,13 +5,18 @@ pub module
 
 import ./assignment { Choice, Contender, Gain, Gains }
 import ./cells
+import ./pinning
 import ./scoring
 
 pub type Field = scoring.Field
 pub type Kind = cells.Kind
+pub type Pin = pinning.Pin
 
 // Up to 50 points for the heading's wording, and up to 50 for the share of cells that fit.
 pub type Score = scoring.Score
+
+// The gain of a pairing that a pin rules out. It loses more than the widest margin.
+const barred = -101
 
 pub data Options {
   // What a field scores by staying empty, and so what a column has to beat.
@@ -22,7 +27,7 @@ pub data Options {
 }
 
 // A column is always given by its position among the headings, from 0.
-pub data Match { column: Int, score: Score }
+pub data Match { column: Int, score: Score, is_pinned: Bool = false }
 
 // The shortfall is how far the best assignment with this match is behind the best of all.
 pub data Candidate { column: Int, score: Score, shortfall: Int }
@@ -41,7 +46,7 @@ pub data CloseCall {
 
 // Everything here is in the order of the fields.
 pub data Matching {
-  // The settled matches, by the field's name.
+  // The pinned and the confident matches, by the field's name.
   mapping: Map<Text, Match>,
   close_calls: List<CloseCall>,
 
@@ -49,12 +54,19 @@ pub data Matching {
   missing: List<Text>,
 }
 
-pub type Problem = duplicate_field(Text)
+pub type Problem =
+  | duplicate_field(Text)
+  | unknown_field(Text)
+  | unknown_column(Int)
+  | conflicting_pins(Pin, Pin)
 
 Problem is Shown {
   fn text(self) -> Text {
     match self {
       :duplicate_field(name) => "two fields are named \"{name}\""
+      :unknown_field(name) => "a pin names the field \"{name}\", which isn't declared"
+      :unknown_column(column) => "a pin names column {column}, which the table doesn't have"
+      :conflicting_pins(a, b) => "the pins {a} and {b} can't both be kept"
     }
   }
 }
@@ -67,21 +79,21 @@ pub fn match_columns(
   fields: [Field],
   headings: [Text],
   rows: [List<Text>],
+  pins: [Pin] = [],
   options: Options = Options {},
 ) -> Matching fails Problem {
   check_names(fields)
+  check_pins(pins, fields, headings.size)
   scores = scoring.score_table(fields, headings, rows)
-  gains = Gains {
-    column_count: headings.size,
-    rows: scores.map(row => row.map(score => Gain(score - options.empty_score))),
-  }
-
+  gains = gains_around_pins(fields, headings.size, scores, pins, options.empty_score)
   solution = assignment.solve(gains, options.margin)
 
   var mapping = Map<Text, Match>(), close_calls = List<CloseCall>()
   for at, field in fields {
     (choice, contenders) = (solution.best[at], solution.contenders[at])
-    if contenders.any(contender => contender.choice != choice) {
+    if pinning.pinned_column(pins, field.name) is some(column) {
+      mapping[field.name] = Match { column, score: scores[at][column], is_pinned: true }
+    } else if contenders.any(contender => contender.choice != choice) {
       close_calls.push(close_call(field.name, choice, contenders, scores[at]))
     } else if choice is some(column) {
       mapping[field.name] = Match { column, score: scores[at][column] }
@@ -97,6 +109,42 @@ fn check_names(fields: [Field]) fails Problem {
   for field in fields {
     if not seen.add(field.name) { fail :duplicate_field(field.name) }
   }
+}
+
+// A pin that can't be kept is refused, since dropping it would override a person's choice.
+fn check_pins(pins: [Pin], fields: [Field], column_count: Size) fails Problem {
+  for at, pin in pins {
+    if pin.field() is some(name) and not fields.any(field => field.name == name) {
+      fail :unknown_field(name)
+    }
+
+    if pin.column() is some(column) and not (0 <= column < column_count) {
+      fail :unknown_column(column)
+    }
+
+    for earlier in pins[..at] {
+      if earlier.conflicts_with(pin) { fail :conflicting_pins(earlier, pin) }
+    }
+  }
+}
+
+// Pinned fields and columns are out of the running, so the solver leaves them all unmatched.
+fn gains_around_pins(
+  fields: [Field],
+  column_count: Size,
+  scores: [List<Score>],
+  pins: [Pin],
+  empty_score: Score,
+) -> Gains {
+  is_taken = List.filled_by(column_count, column => pinning.is_column_pinned(pins, column))
+  rows = List.filled_by(fields.size, at => {
+    is_settled = pinning.is_field_pinned(pins, fields[at].name)
+    List.filled_by(column_count, column => {
+      Gain(if is_settled or is_taken[column] { barred } else { scores[at][column] - empty_score })
+    })
+  })
+
+  Gains { column_count, rows }
 }
 
 fn close_call(

@@ -1,6 +1,8 @@
 // Tables as customers send them, matched through the public interface.
 
-import columnmatch { Candidate, CloseCall, Field, Match, Matching, Options, match_columns }
+import columnmatch {
+  Candidate, CloseCall, Field, Match, Matching, Options, Pin, Problem, match_columns,
+}
 
 const email = Field { name: "email", kind: :email, is_required: true }
 const first_name = Field { name: "first_name", aliases: ["given name"], is_required: true }
@@ -104,4 +106,60 @@ test "a lower empty score lets cells alone decide" {
 
 test "two fields can't share a name" {
   expect match_columns([email, last_name, email], [], []) fails :duplicate_field("email")
+}
+
+test "a pin settles a close call" {
+  matching =
+    match_columns([first_name, last_name], ["Name", "Surname"], [], [:pair("first_name", 0)])
+  expect matching.mapping.get("first_name") == Match { column: 0, score: 51, is_pinned: true }
+  expect settled(matching) == ["first_name=0", "last_name=1"] and matching.missing.is_empty()
+}
+
+test "a pin holds against a perfect match, which isn't offered either" {
+  matching = match_columns(
+    [email, quantity],
+    ["Email", "Quantity"],
+    [["a@b.co", "3"]],
+    [:pair("quantity", 0)],
+    Options { margin: each(10, 100) },
+  )
+
+  expect settled(matching) == ["quantity=0"] and matching.missing == ["email"]
+  expect matching.close_calls.all(call => call.candidates.all(each => each.column == 1))
+}
+
+test "skipping a column settles a tie" {
+  matching = match_columns([last_name], ["Surname", "Surname"], [], [:skip_column(0)])
+  expect matching.mapping.get("last_name") == Match { column: 1, score: 75 }
+}
+
+test "a skipped field stays empty, and is missing if it's required" {
+  matching = match_columns([email], ["Email"], [], [:skip_field("email")])
+  expect matching.mapping.is_empty() and matching.close_calls.is_empty()
+  expect matching.missing == ["email"]
+}
+
+test "a pin may be repeated" {
+  pins: List<Pin> = [:pair("email", 0), :pair("email", 0)]
+  expect settled(match_columns([email], ["A"], [], pins)) == ["email=0"]
+}
+
+test "pins that contradict each other are refused" {
+  first = Pin.pair("email", 0)
+  second: Pin = each(:pair("email", 1), :pair("quantity", 0), :skip_field("email"), :skip_column(0))
+  expect match_columns([email, quantity], ["A", "B"], [], [first, second]) fails :conflicting_pins(
+    _, _,
+  )
+}
+
+test "a pin on a field or a column that isn't there is refused" {
+  expect match_columns([email], ["A"], [], [:pair("Email", 0)]) fails :unknown_field("Email")
+  expect match_columns([email], ["A"], [], [:skip_field("fax")]) fails :unknown_field("fax")
+  expect match_columns([email], ["A"], [], [:pair("email", 1)]) fails :unknown_column(1)
+  expect match_columns([email], ["A"], [], [:skip_column(-1)]) fails :unknown_column(-1)
+}
+
+test "a refusal says which pins conflict" {
+  problem = Problem.conflicting_pins(:pair("email", 0), :skip_column(0))
+  expect "{problem}" == `the pins pair("email", 0) and skip_column(0) can't both be kept`
 }

@@ -1,0 +1,35 @@
+// The choices that a person has made, which the matching has to work around.
+
+// A field is given by its name, and a column by its position.
+pub type Pin = pair(Text, Int) | skip_field(Text) | skip_column(Int)
+
+pub fn Pin.field(self) -> Str? {
+  match self {
+    :pair(field, _) | :skip_field(field) => field
+    :skip_column(_) => none
+  }
+}
+
+pub fn Pin.column(self) -> Int? {
+  match self {
+    :pair(_, column) | :skip_column(column) => column
+    :skip_field(_) => none
+  }
+}
+
+// Two pins conflict if they say different things about one field or one column.
+pub fn Pin.conflicts_with(self, other: Pin) -> Bool {
+  shares_field = @field() is not none and @field() == other.field()
+  shares_column = @column() is not none and @column() == other.column()
+  self != other and (shares_field or shares_column)
+}
+
+pub fn is_field_pinned(pins: [Pin], field: Str) -> Bool { pins.any(pin => pin.field() == field) }
+
+pub fn is_column_pinned(pins: [Pin], column: Int) -> Bool {
+  pins.any(pin => pin.column() == column)
+}
+
+pub fn pinned_column(pins: [Pin], field: Str) -> Int? {
+  (try pins.first_where(pin => pin.field() == field)).column()
+}
