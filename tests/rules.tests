@@ -1,0 +1,210 @@
+// The rules in NOTES.md, tried on random uploads. The headings come from a short list, so that ties
+// and rivals are common.
+
+import columnmatch { Field, Matching, Options, Pin, match_columns }
+import random
+import ../exhaustive { all_assignments }
+
+const known_fields: List<Field> = [
+  Field { name: "email", kind: :email, is_required: true },
+  Field { name: "work_email", kind: :email },
+  Field { name: "first_name", aliases: ["name"], is_required: true },
+  Field { name: "last_name", aliases: ["surname"] },
+  Field { name: "quantity", kind: :integer, is_required: true },
+  Field { name: "order_date", kind: :date },
+]
+
+const known_headings: List<Text> =
+  "Email|E-mails|Work email|Name|First name|Surname|Qty|Quantity|Date|Order date|".split('|')
+    .map(heading => copy heading)
+
+const known_cells: List<Text> = ["ann@example.com", "Ann", "12", "2026-01-05", ""]
+
+data Upload {
+  fields: List<Field>,
+  headings: List<Text>,
+  rows: List<List<Text>>,
+  pins: List<Pin>,
+  options: Options,
+}
+
+fn random_upload(edit rng: random.Rng, max_fields: Int, max_columns: Int) -> Upload {
+  fields = rng.sample(known_fields, random_size(edit rng, max_fields))
+  headings = List.filled_by(random_size(edit rng, max_columns), _ => pick(edit rng, known_headings))
+  usual = headings.map(_ => pick(edit rng, known_cells))
+  rows = List.filled_by(rng.below(4), _ => {
+    usual.map(cell => if rng.chance(0.8) { cell } else { pick(edit rng, known_cells) })
+  })
+
+  options = if rng.chance(0.6) {
+    Options {}
+  } else {
+    Options { empty_score: rng.between(0, 100), margin: [0, 3, 25, 100][rng.below(4)] }
+  }
+
+  pins = random_pins(edit rng, fields, headings.size)
+  Upload { fields, headings, rows, pins, options }
+}
+
+// Leans toward the limit, since a tiny table has no rivals.
+fn random_size(edit rng: random.Rng, limit: Int) -> Size {
+  if rng.chance(0.7) { limit } else { rng.between(0, limit) }
+}
+
+fn pick(edit rng: random.Rng, texts: [Text]) -> Text { texts[rng.below(texts.size)] }
+
+fn random_pins(edit rng: random.Rng, fields: [Field], column_count: Size) -> List<Pin> {
+  var free = random_order(edit rng, column_count), pins = List<Pin>()
+  for field in fields {
+    match rng.below(12) {
+      0 | 1 => if free.pop() is some(column) { pins.push(:pair(field.name, column)) }
+      2 => if free.pop() is some(column) { pins.push(:skip_column(column)) }
+      3 => pins.push(:skip_field(field.name))
+      else => {}
+    }
+  }
+
+  pins
+}
+
+fn random_order(edit rng: random.Rng, size: Size) -> List<Int> {
+  var order = List.filled_by(size, at => Int(at))
+  rng.shuffle(edit order)
+  order
+}
+
+fn Upload.matched(self) -> Matching { match_columns(@fields, @headings, @rows, @pins, @options) }
+
+// Column `order[i]` moves to position i, and its pins move with it.
+fn Upload.shuffled(self, order: [Int]) -> Upload {
+  Upload {
+    ..self,
+    headings: order.map(column => @headings[column]),
+    rows: @rows.map(row => order.map(column => row[column])),
+    pins: @pins.map(pin => match pin {
+      :pair(field, column) => Pin.pair(field, order.find(column) else panic("not a column"))
+      :skip_column(column) => Pin.skip_column(order.find(column) else panic("not a column"))
+      :skip_field(_) => pin
+    }),
+  }
+}
+
+// Pinning a pair is how a caller can learn its score.
+fn Upload.score(self, field: Field, column: Int) -> Int {
+  matching = match_columns([field], @headings, @rows, [:pair(field.name, column)])
+  matching.mapping.get(field.name)?.score else panic("the pin was dropped")
+}
+
+fn Upload.keeps_pins(self, choices: [Int?]) -> Bool {
+  by_name = Map.of_pairs(List.filled_by(choices.size, at => (@fields[at].name, choices[at])))
+  @pins.all(pin => match pin {
+    :pair(field, column) => by_name[field] == column
+    :skip_field(field) => by_name[field] is none
+    :skip_column(column) => not choices.has(column)
+  })
+}
+
+// Returns each assignment that keeps the pins, with its total score.
+fn Upload.scored_assignments(self) -> List<(List<Int?>, Int)> {
+  scores = @fields.map(field => List.filled_by(@headings.size, column => @score(field, column)))
+  all_assignments(@fields.size, @headings.size).filter(each => @keeps_pins(each)).map(choices => {
+    var total = 0
+    for at, choice in choices {
+      total += if choice is some(column) { scores[at][column] } else { @options.empty_score }
+    }
+
+    (choices, total)
+  })
+}
+
+fn expect_agrees_with_trying_everything(upload: Upload) {
+  matching = upload.matched()
+  all = upload.scored_assignments()
+  top = all.map(each => each.1).max() else panic("the pins can be kept")
+  near = all.filter(each => top - each.1 <= upload.options.margin)
+
+  var suggested = List<Int?>(), missing = List<Text>()
+  for at, field in upload.fields {
+    is_agreed = near.all(each => each.0[at] == near[0].0[at])
+    column = if is_agreed { near[0].0[at] } else { none }
+    expect matching.column_for(field.name) == column
+    if field.is_required and column is none { missing.push(field.name) }
+
+    call = matching.close_calls.first_where(each => each.field == field.name)
+    expect (call is none) == is_agreed
+    if call is some(open) {
+      likeliest_first = near.sorted_by(each => -each.1)
+      var expected = Map<Int, Int>()
+      for (choices, total) in likeliest_first {
+        if choices[at] is some(offered) { _ = expected.get_or_insert(offered, top - total) }
+      }
+
+      expect Map.of(open.candidates, each => (each.column, each.shortfall)) == expected
+      expect open.candidates.map(each => each.shortfall) == expected.values()
+      suggested.push(open.suggestion)
+    } else {
+      suggested.push(column)
+    }
+  }
+
+  expect all.has((suggested, top))
+  expect matching.missing == missing
+}
+
+test "the result is what trying every assignment gives" (seed: Int) {
+  var rng = random.new(seed)
+  expect_agrees_with_trying_everything(random_upload(edit rng, 4, 5))
+}
+
+// Says all that the result does but its suggestions, with each column in its original position.
+fn unshuffled(matching: Matching, order: [Int]) -> List<Text> {
+  settled = matching.mapping.map((field, found) => "{field}={order[found.column]} at {found.score}")
+  open = matching.close_calls.map(call => {
+    "{call.field}? {call.candidates.map(each => (order[each.column], each.shortfall)).sorted()}"
+  })
+
+  settled + open + matching.missing
+}
+
+test "shuffling the columns changes no match, candidate or missing field" (seed: Int) {
+  var rng = random.new(seed)
+  upload = random_upload(edit rng, 6, 12)
+  order = random_order(edit rng, upload.headings.size)
+  expect unshuffled(upload.shuffled(order).matched(), order)
+    == unshuffled(upload.matched(), order.sorted())
+}
+
+test "shuffling the fields, rows and pins changes no match" (seed: Int) {
+  var rng = random.new(seed)
+  var upload = random_upload(edit rng, 6, 12)
+  before = upload.matched().mapping
+  rng.shuffle(edit upload.fields)
+  rng.shuffle(edit upload.rows)
+  rng.shuffle(edit upload.pins)
+  expect upload.matched().mapping == before
+}
+
+test "accepting a suggestion never disturbs a settled match" (seed: Int) {
+  var rng = random.new(seed)
+  var upload = random_upload(edit rng, 6, 12)
+  before = upload.matched()
+  for call in before.close_calls {
+    upload.pins.push(match call.suggestion {
+      some(column) => :pair(call.field, column)
+      none => :skip_field(call.field)
+    })
+
+    after = upload.matched()
+    expect before.mapping.all((field, found) => after.mapping.get(field) == found)
+  }
+
+  expect upload.matched().close_calls.is_empty()
+}
+
+test "the random uploads have confident matches, close calls and pins together" {
+  var rng = random.new(1)
+  matchings = List.filled_by(200, _ => random_upload(edit rng, 4, 5).matched())
+  with_rivals = matchings.filter(each => not each.close_calls.is_empty())
+  expect with_rivals.count(each => each.mapping.any((_, found) => found.is_pinned)) >= 10
+  expect with_rivals.count(each => each.mapping.any((_, found) => not found.is_pinned)) >= 10
+}
