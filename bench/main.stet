@@ -1,0 +1,37 @@
+// Times the matching of large tables. Each heading shares words with many fields, which is the slow
+// case for both the scoring and the search.
+
+import columnmatch { Field, Kind, match_columns }
+
+const kinds: List<Kind> = [:text, :integer, :number, :boolean, :date, :email, :phone, :url]
+
+const values: List<Text> = [
+  "Ann", "1,200", "$3.50", "yes", "5 Jan 2026", "ann@example.com", "555 010 0199", "example.com",
+]
+
+fn time_table(field_count: Size, column_count: Size, row_count: Size) {
+  fields = List.filled_by(field_count, at => Field {
+    name: "survey_answer_{at}",
+    aliases: ["question {at}", "answer {at}"],
+    kind: kinds[at % kinds.size],
+  })
+
+  headings = List.filled_by(column_count, at => "Survey Answer {at}")
+  rows = List.filled(row_count, List.filled_by(column_count, at => values[at % values.size]))
+
+  start = Clock.monotonic()
+  matching = match_columns(fields, headings, rows)
+  elapsed = Clock.monotonic() - start
+  Console.print(
+    "{field_count} fields, {column_count} columns, {row_count} rows: "
+      + "{matching.mapping.size} matched in {elapsed.ms()} ms"
+  )
+}
+
+fn main() {
+  time_table(30, 50, 100)
+  time_table(30, 50, 10_000)
+  time_table(200, 300, 100)
+  time_table(100, 16_384, 100)  // As wide as an Excel sheet can be.
+  time_table(1_000, 1_000, 100)
+}
