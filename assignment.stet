@@ -2,6 +2,8 @@
 // is as high as it can be, and finds the choices that do nearly as well. Fields and columns are
 // only positions here.
 
+part proofs/assignment
+
 import graph
 
 const max_gain = 100
@@ -24,16 +26,87 @@ pub data Contender { choice: Choice, shortfall: Int }
 // don't.
 pub data Solution { best: List<Choice>, contenders: List<List<Contender>> }
 
+// There's a choice for each field, every column exists, and none is chosen twice.
+pub spec fn is_assignment(gains: Gains, choices: [Choice]) -> Bool {
+  choices.size == gains.rows.size and are_distinct_columns(choices, gains.column_count)
+}
+
+pub spec fn are_distinct_columns(choices: [Choice], column_count: Int) -> Bool {
+  every at, choice in choices {
+    if choice is some(column) {
+      0 <= column < column_count and every earlier in 0..at { choices[earlier] != choice }
+    }
+  }
+}
+
+pub spec fn gain_of(gains: Gains, field: Int, choice: Choice) -> Int {
+  if choice is some(column) and 0 <= field < gains.rows.size and 0 <= column < gains.column_count {
+    gains.rows[field][column]
+  } else {
+    0
+  }
+}
+
+pub spec fn total(gains: Gains, choices: [Choice]) -> Int {
+  if choices.size == 0 { return 0 }
+  last = choices.size - 1
+  total(gains, choices[..last]) + gain_of(gains, last, choices[last])
+}
+
 // Finds a best assignment, and for each field every choice whose shortfall is at most `margin`.
+//
+// The search itself isn't proved. Each field's prices are checked, and the claims follow from that.
 pub fn solve(gains: Gains, margin: Size) -> Solution {
+  claim is_assignment(gains, result.best) and result.contenders.size == gains.rows.size
+
+  // Nothing beats the best, and whatever comes within the margin is made of contenders.
+  claim every field, contenders in result.contenders {
+    accounts_for_rivals(gains, result.best, field, contenders, margin)
+  }
+
+  // A pairing that loses is never chosen, and only contends if it loses no more than the margin.
+  claim every field, choice in result.best { gain_of(gains, field, choice) >= 0 }
+  claim every field, contenders in result.contenders {
+    every each in contenders { gain_of(gains, field, each.choice) >= -margin }
+  }
+
   best = best_assignment(gains)
+  if not check_assignment(gains, best) { panic("the solver gave a column out twice") }
   losses = chain_losses(gains, best)
-  contenders = List.filled_by(best.size, field => {
+
+  var contenders = List<List<Contender>>()
+  for field in 0..best.size {
+    invariant contenders.size == field
+    invariant every done in 0..field {
+      accounts_for_rivals(gains, best, done, contenders[done], margin)
+    }
+
+    invariant every done in 0..field { gain_of(gains, done, best[done]) >= 0 }
+    invariant every done in 0..field {
+      every each in contenders[done] { gain_of(gains, done, each.choice) >= -margin }
+    }
+
     prices = prices_for(field, best, losses, gains.column_count)
-    contenders_at(prices, gains.rows[field], best[field], margin)
-  })
+    if not check_prices(gains, best, prices) { panic("the solver's assignment isn't the best") }
+    contenders.push(contenders_at(gains, best, prices, field, margin))
+  }
 
   Solution { best, contenders }
+}
+
+pub spec fn accounts_for_rivals(
+  gains: Gains,
+  best: [Choice],
+  field: Int,
+  contenders: [Contender],
+  margin: Int,
+) -> Bool {
+  every rival: List<Choice> {
+    if is_assignment(gains, rival) and 0 <= field < rival.size {
+      behind = total(gains, best) - total(gains, rival)
+      behind >= 0 and (behind > margin or any each in contenders { each.choice == rival[field] })
+    }
+  }
 }
 
 fn best_assignment(gains: Gains) -> List<Choice> {
@@ -103,12 +176,70 @@ fn prices_for(field: Size, best: [Choice], losses: [List<Int>], column_count: Si
   prices
 }
 
+fn check_assignment(gains: Gains, choices: [Choice]) -> Bool {
+  claim result == is_assignment(gains, choices)
+
+  if choices.size != gains.rows.size { return false }
+  for at, choice in choices {
+    invariant are_distinct_columns(choices[..at], gains.column_count)
+
+    column = choice else continue
+    if not (0 <= column < gains.column_count) or choices[..at].has(choice) { return false }
+  }
+
+  true
+}
+
+// Checks that at these prices no field would rather have another column or none, and that only
+// chosen columns cost anything. Such prices only exist for a best assignment.
+fn check_prices(gains: Gains, best: [Choice], prices: [Int]) -> Bool {
+  proved require is_assignment(gains, best)
+  claim if result { is_equilibrium(gains, best, prices) }
+
+  if prices.size != gains.column_count { return false }
+  for column, price in prices {
+    if price < 0 or (price > 0 and not best.has(column)) { return false }
+  }
+
+  for field, row in gains.rows {
+    invariant every done in 0..field { is_content(gains, done, best[done], prices) }
+
+    surplus = value_of(row, best[field]) - price_of(prices, best[field])
+    if surplus < 0 { return false }
+    for column, gain in row {
+      invariant every done in 0..column { row[done] - prices[done] <= surplus }
+
+      if gain - prices[column] > surplus { return false }
+    }
+  }
+
+  true
+}
+
 // Since the prices stand for all the other fields, a choice's shortfall is how much less this one
 // field is left with after paying.
-fn contenders_at(prices: [Int], row: [Gain], held: Choice, margin: Size) -> List<Contender> {
-  surplus = value_of(row, held) - price_of(prices, held)
+fn contenders_at(
+  gains: Gains,
+  best: [Choice],
+  prices: [Int],
+  field: Size,
+  margin: Size,
+) -> List<Contender> {
+  proved require is_assignment(gains, best) and is_equilibrium(gains, best, prices)
+  proved require field < best.size
+  claim accounts_for_rivals(gains, best, field, result, margin)
+  claim every each in result { gain_of(gains, field, each.choice) >= -margin }
+
+  row = gains.rows[field]
+  surplus = value_of(row, best[field]) - price_of(prices, best[field])
   var contenders = List<Contender>()
   for column, gain in row {
+    invariant every each in contenders { gain_of(gains, field, each.choice) >= -margin }
+    invariant every done in 0..column {
+      surplus - net(gains, field, done, prices) > margin
+        or any each in contenders { each.choice == done }
+    }
+
     shortfall = surplus - (gain - prices[column])
     if shortfall <= margin { contenders.push(Contender { choice: column, shortfall }) }
   }
@@ -117,6 +248,7 @@ fn contenders_at(prices: [Int], row: [Gain], held: Choice, margin: Size) -> List
     contenders.push(Contender { choice: none, shortfall: surplus })
   }
 
+  proof rivals_are_accounted_for(gains, best, prices, field, contenders, margin)
   contenders
 }
 

@@ -107,3 +107,10 @@ test "a shortfall is what solving again with that choice forced loses" {
     }
   }
 }
+
+test "the checks turn down a shared column, and an assignment that isn't the best" {
+  gains = gains_of([[50, 40], [45, 5]])
+  expect not check_assignment(gains, [some(0), some(0)])
+  expect check_prices(gains, [some(1), some(0)], [10, 0])
+  expect not check_prices(gains, [some(0), some(1)], [each(0..=50), each(0..=5)])
+}
