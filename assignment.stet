@@ -53,6 +53,18 @@ pub spec fn total(gains: Gains, choices: [Choice]) -> Int {
   total(gains, choices[..last]) + gain_of(gains, last, choices[last])
 }
 
+// Whatever else it does, an assignment that doesn't give the field this column is beaten by more
+// than the margin.
+pub spec fn is_beyond_doubt(gains: Gains, field: Int, column: Int, margin: Int) -> Bool {
+  any best: List<Choice> {
+    is_assignment(gains, best) and every rival: List<Choice> {
+      if is_assignment(gains, rival) and 0 <= field < rival.size and rival[field] != column {
+        total(gains, best) - total(gains, rival) > margin
+      }
+    }
+  }
+}
+
 // Finds a best assignment, and for each field every choice whose shortfall is at most `margin`.
 //
 // The search itself isn't proved. Each field's prices are checked, and the claims follow from that.

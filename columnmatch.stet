@@ -82,6 +82,40 @@ pub fn match_columns(
   pins: [Pin] = [],
   options: Options = Options {},
 ) -> Matching fails Problem {
+  claim succeeds == (are_names_distinct(fields) and can_keep(pins, fields, headings.size))
+  claim if succeeds { feeds_each_column_once(result.mapping, headings.size) }
+  claim if succeeds {
+    every pin in pins { keeps(result.mapping, pin) }
+  }
+
+  claim if succeeds {
+    every name, found in result.mapping { found.is_pinned == pins.has(:pair(name, found.column)) }
+  }
+
+  // A required field is missing exactly if it has no column.
+  claim if succeeds {
+    every field in fields {
+      result.missing.has(field.name) == (field.is_required and not result.mapping.has(field.name))
+    }
+  }
+
+  claim if succeeds {
+    every name in result.missing {
+      any field in fields { field.name == name }
+    }
+  }
+
+  // Every assignment that does nearly as well as the best makes all the confident matches.
+  claim if succeeds {
+    scores = scoring.score_table(fields, headings, rows)
+    gains = gains_around_pins(fields, headings.size, scores, pins, options.empty_score)
+    every at, field in fields {
+      if result.mapping.get(field.name) is some(found) and not found.is_pinned {
+        assignment.is_beyond_doubt(gains, at, found.column, options.margin)
+      }
+    }
+  }
+
   check_names(fields)
   check_pins(pins, fields, headings.size)
   scores = scoring.score_table(fields, headings, rows)
@@ -90,13 +124,25 @@ pub fn match_columns(
 
   var mapping = Map<Text, Match>(), close_calls = List<CloseCall>()
   for at, field in fields {
+    invariant every name, _ in mapping {
+      any done in 0..at { fields[done].name == name }
+    }
+
+    invariant every done in 0..at {
+      mapping.get(fields[done].name) == settled_match(
+        fields[done].name,
+        pins,
+        solution.best[done],
+        solution.contenders[done],
+        scores[done],
+      )
+    }
+
     (choice, contenders) = (solution.best[at], solution.contenders[at])
-    if pinning.pinned_column(pins, field.name) is some(column) {
-      mapping[field.name] = Match { column, score: scores[at][column], is_pinned: true }
-    } else if contenders.any(contender => contender.choice != choice) {
+    if settled_match(field.name, pins, choice, contenders, scores[at]) is some(found) {
+      mapping[field.name] = found
+    } else if is_contested(choice, contenders) {
       close_calls.push(close_call(field.name, choice, contenders, scores[at]))
-    } else if choice is some(column) {
-      mapping[field.name] = Match { column, score: scores[at][column] }
     }
   }
 
@@ -104,7 +150,29 @@ pub fn match_columns(
   Matching { mapping, close_calls, missing }
 }
 
+fn settled_match(
+  field: Str,
+  pins: [Pin],
+  choice: Choice,
+  contenders: [Contender],
+  scores: [Score],
+) -> Match? {
+  if pinning.pinned_column(pins, field) is some(column) {
+    return Match { column, score: scores[column], is_pinned: true }
+  }
+
+  if is_contested(choice, contenders) { return none }
+  column = try choice
+  Match { column, score: scores[column] }
+}
+
+fn is_contested(choice: Choice, contenders: [Contender]) -> Bool {
+  contenders.any(contender => contender.choice != choice)
+}
+
 fn check_names(fields: [Field]) fails Problem {
+  claim succeeds == are_names_distinct(fields)
+
   var seen = Set<Text>()
   for field in fields {
     if not seen.add(field.name) { fail :duplicate_field(field.name) }
@@ -113,6 +181,8 @@ fn check_names(fields: [Field]) fails Problem {
 
 // A pin that can't be kept is refused, since dropping it would override a person's choice.
 fn check_pins(pins: [Pin], fields: [Field], column_count: Size) fails Problem {
+  claim succeeds == can_keep(pins, fields, column_count)
+
   for at, pin in pins {
     if pin.field() is some(name) and not fields.any(field => field.name == name) {
       fail :unknown_field(name)
@@ -136,6 +206,14 @@ fn gains_around_pins(
   pins: [Pin],
   empty_score: Score,
 ) -> Gains {
+  claim result.column_count == column_count and result.rows.size == fields.size
+  claim every at, field in fields {
+    every column in 0..column_count {
+      is_pinned = any pin in pins { pin.field() == field.name or pin.column() == column }
+      result.rows[at][column] == if is_pinned { barred } else { scores[at][column] - empty_score }
+    }
+  }
+
   is_taken = List.filled_by(column_count, column => pinning.is_column_pinned(pins, column))
   rows = List.filled_by(fields.size, at => {
     is_settled = pinning.is_field_pinned(pins, fields[at].name)
@@ -163,5 +241,45 @@ fn close_call(
 }
 
 fn missing_fields(fields: [Field], mapping: Map<Text, Match>) -> List<Text> {
+  claim every name in result {
+    any field in fields { field.name == name and field.is_required } and not mapping.has(name)
+  }
+
+  claim every field in fields {
+    if field.is_required and not mapping.has(field.name) { result.has(field.name) }
+  }
+
   fields.filter(field => field.is_required and not mapping.has(field.name)).map(field => field.name)
+}
+
+pub spec fn are_names_distinct(fields: [Field]) -> Bool {
+  every at, field in fields {
+    every earlier in 0..at { fields[earlier].name != field.name }
+  }
+}
+
+pub spec fn can_keep(pins: [Pin], fields: [Field], column_count: Int) -> Bool {
+  every at, pin in pins {
+    (if pin.field() is some(name) {
+      any field in fields { field.name == name }
+    })
+      and (if pin.column() is some(column) { 0 <= column < column_count })
+      and every earlier in 0..at { not pins[earlier].conflicts_with(pin) }
+  }
+}
+
+pub spec fn feeds_each_column_once(mapping: Map<Text, Match>, column_count: Int) -> Bool {
+  every name, found in mapping {
+    0 <= found.column < column_count
+      and every other_name, other in mapping { other_name == name or other.column != found.column }
+  }
+}
+
+pub spec fn keeps(mapping: Map<Text, Match>, pin: Pin) -> Bool {
+  match pin {
+    :pair(name, column) =>
+      mapping.get(name) is some(found) and found.column == column and found.is_pinned
+    :skip_field(name) => not mapping.has(name)
+    :skip_column(column) => every _, found in mapping { found.column != column }
+  }
 }

@@ -17,6 +17,8 @@ pub type Score = Int where 0 <= it <= 100
 
 // Returns a row for each field, and in it a score for each column.
 pub fn score_table(fields: [Field], headings: [Text], rows: [List<Text>]) -> List<List<Score>> {
+  claim result.size == fields.size and every row in result { row.size == headings.size }
+
   phrases = headings.map(heading => Phrase(heading))
   samples = List.filled_by(headings.size, column => cells.samples(rows, column))
 
