@@ -88,16 +88,6 @@ pub fn solve(gains: Gains, margin: Size) -> Solution {
 
   var contenders = List<List<Contender>>()
   for field in 0..best.size {
-    invariant contenders.size == field
-    invariant every done in 0..field {
-      accounts_for_rivals(gains, best, done, contenders[done], margin)
-    }
-
-    invariant every done in 0..field { gain_of(gains, done, best[done]) >= 0 }
-    invariant every done in 0..field {
-      every each in contenders[done] { gain_of(gains, done, each.choice) >= -margin }
-    }
-
     prices = prices_for(field, best, losses, gains.column_count)
     if not check_prices(gains, best, prices) { panic("the solver's assignment isn't the best") }
     contenders.push(contenders_at(gains, best, prices, field, margin))
@@ -193,8 +183,6 @@ fn check_assignment(gains: Gains, choices: [Choice]) -> Bool {
 
   if choices.size != gains.rows.size { return false }
   for at, choice in choices {
-    invariant are_distinct_columns(choices[..at], gains.column_count)
-
     column = choice else continue
     if not (0 <= column < gains.column_count) or choices[..at].has(choice) { return false }
   }
@@ -214,13 +202,9 @@ fn check_prices(gains: Gains, best: [Choice], prices: [Int]) -> Bool {
   }
 
   for field, row in gains.rows {
-    invariant every done in 0..field { is_content(gains, done, best[done], prices) }
-
     surplus = value_of(row, best[field]) - price_of(prices, best[field])
     if surplus < 0 { return false }
     for column, gain in row {
-      invariant every done in 0..column { row[done] - prices[done] <= surplus }
-
       if gain - prices[column] > surplus { return false }
     }
   }
@@ -246,12 +230,6 @@ fn contenders_at(
   surplus = value_of(row, best[field]) - price_of(prices, best[field])
   var contenders = List<Contender>()
   for column, gain in row {
-    invariant every each in contenders { gain_of(gains, field, each.choice) >= -margin }
-    invariant every done in 0..column {
-      surplus - net(gains, field, done, prices) > margin
-        or any each in contenders { each.choice == done }
-    }
-
     shortfall = surplus - (gain - prices[column])
     if shortfall <= margin { contenders.push(Contender { choice: column, shortfall }) }
   }

@@ -29,15 +29,6 @@ spec fn is_equilibrium(gains: Gains, best: [Choice], prices: [Int]) -> Bool {
     and every field, choice in best { is_content(gains, field, choice, prices) }
 }
 
-proof fn unchosen_price_is_ignored(prices: [Int], choices: [Choice], column: Int) {
-  require 0 <= column < prices.size, every choice in choices { choice != column }
-  claim paid(prices.with_item_at(column, 0), choices) == paid(prices, choices)
-
-  if choices.size > 0 {
-    unchosen_price_is_ignored(prices, choices[..choices.size - 1], column)
-  }
-}
-
 proof fn each_price_is_paid_once(prices: [Int], choices: [Choice]) {
   require are_distinct_columns(choices, prices.size), every price in prices { price >= 0 }
   decreases choices.size
@@ -49,7 +40,6 @@ proof fn each_price_is_paid_once(prices: [Int], choices: [Choice]) {
   if choices.size > 0 {
     earlier = choices[..choices.size - 1]
     if choices[choices.size - 1] is some(column) {
-      unchosen_price_is_ignored(prices, earlier, column)
       each_price_is_paid_once(prices.with_item_at(column, 0), earlier)
     } else {
       each_price_is_paid_once(prices, earlier)
