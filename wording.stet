@@ -1,6 +1,5 @@
 // Scores how much a heading reads like a field's name or alias.
 
-import spelling
 import unicode
 import ./words
 
@@ -150,7 +149,23 @@ fn is_typo(a: Str, b: Str) -> Bool {
   a.chars.first() == b.chars.first()
     and a.chars.last() == b.chars.last()
     and max(a.char_count(), b.char_count()) >= shortest_misspelled_word
-    and spelling.distance(a, b, 1) is not none
+    and is_one_edit_apart(a.char_list(), b.char_list())
+}
+
+// An edit adds, drops or changes a letter, or swaps two neighbors.
+fn is_one_edit_apart(a: [Char], b: [Char]) -> Bool {
+  var ours = a, theirs = b
+  while not ours.is_empty() and ours.first() == theirs.first() {
+    ours = ours[1..]
+    theirs = theirs[1..]
+  }
+
+  while not ours.is_empty() and ours.last() == theirs.last() {
+    ours = ours[..ours.size - 1]
+    theirs = theirs[..theirs.size - 1]
+  }
+
+  max(ours.size, theirs.size) == 1 or (ours.size == 2 and ours.reversed() == theirs)
 }
 
 fn is_acronym(short: Phrase, long: Phrase) -> Bool {
