@@ -20,7 +20,7 @@ const half_fit = 10
 // chance.
 table full_fit(kind: Kind) -> Points {
   :text                           => no_evidence
-  :integer or :number or :boolean => 35
+  :integer or :number or :boolean => 30
   :date or :email or :phone or :url or :one_of(_) => 50
 }
 

@@ -40,7 +40,7 @@ test "the points follow the share of cells that fit" {
 }
 
 test "numbers say less than addresses do, and text says nothing" {
-  expect points(:integer, ["1", "2"]) == 35
+  expect points(:integer, ["1", "2"]) == 30
   expect points(:text, ["1", "2"]) == 25
   expect points(:email, []) == 25
 }

@@ -6,16 +6,18 @@ import ./words
 pub type Points = Int where 0 <= it <= 50
 
 // The bands are far enough apart that, with the default margin, a heading that says the same thing
-// beats one that only resembles it.
+// beats one that only resembles it. Extra words stay low enough that a column of numbers or
+// booleans can't make them confident, since "Tax amount" isn't the amount.
 const same_spelling = 50
 const same_words = 45
-const least_resemblance = 17
-const most_resemblance = 32
+const similar_words = 32
+const least_extra_words = 17
+const most_extra_words = 30
 const most_disagreement = 10
 
 // What a pair of words adds to the overlap of two phrases, in percent of a word.
-const same_word = 100
-const similar_word = 80
+const same_word_weight = 100
+const similar_word_weight = 80
 
 // Anything shorter is too likely to be another word.
 const shortest_prefix = 3
@@ -49,7 +51,7 @@ fn run_together(all: [Text]) -> Text {
 pub fn points(heading: Phrase, name: Phrase) -> Points {
   if heading.spelling.is_empty() or name.spelling.is_empty() { return 0 }
   if heading.spelling == name.spelling { return same_spelling }
-  if is_acronym(heading, name) or is_acronym(name, heading) { return resemblance(similar_word) }
+  if is_acronym(heading, name) or is_acronym(name, heading) { return similar_words }
 
   word_points(compounded(heading.words, name.words), compounded(name.words, heading.words))
 }
@@ -59,19 +61,17 @@ fn word_points(take ours: List<Text>, take theirs: List<Text>) -> Points {
   same = remove_pairs(edit ours, edit theirs, is_same_word)
   similar = remove_pairs(edit ours, edit theirs, is_similar_word)
   if same + similar == 0 { return 0 }
-  if 2 * same == word_count { return same_words }
+  if ours.is_empty() and theirs.is_empty() {
+    return if similar == 0 { same_words } else { similar_words }
+  }
 
   // "Work email" says more than "email" does, but it contradicts "home email".
-  overlap = 2 * (same * same_word + similar * similar_word) / word_count
+  overlap = 2 * (same * same_word_weight + similar * similar_word_weight) / word_count
   if ours.is_empty() or theirs.is_empty() {
-    resemblance(overlap)
+    least_extra_words + (most_extra_words - least_extra_words) * overlap / 100
   } else {
     most_disagreement * overlap / 100
   }
-}
-
-fn resemblance(overlap: Int) -> Points {
-  least_resemblance + (most_resemblance - least_resemblance) * overlap / 100
 }
 
 // Joins two neighbors wherever the other phrase writes them as one word, as in "zip code".

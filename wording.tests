@@ -37,13 +37,13 @@ test "a typo or an abbreviation only resembles the name" {
     ("Planes", "plan"),
   )
 
-  expect compare(heading, name) == 29
+  expect compare(heading, name) == 32
 }
 
 test "each extra word lowers the resemblance" {
-  expect compare("E-mail address", "email") == 26
-  expect compare("Main contact email", "email") == 24
-  expect compare("Name", "first name") == 26
+  expect compare("E-mail address", "email") == 25
+  expect compare("Main contact email", "email") == 23
+  expect compare("Name", "first name") == 25
 }
 
 test "headings that disagree on a word score little" {

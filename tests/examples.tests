@@ -25,7 +25,7 @@ test "names, aliases and abbreviations are matched, and other columns are left a
   )
 
   expect settled(matching) == ["email=3", "first_name=4", "last_name=1", "quantity=0"]
-  expect matching.mapping.get("email") == Match { column: 3, score: 76 }
+  expect matching.mapping.get("email") == Match { column: 3, score: 75 }
   expect matching.column_for("quantity") == 0
   expect matching.close_calls.is_empty() and matching.missing.is_empty()
 }
@@ -33,8 +33,8 @@ test "names, aliases and abbreviations are matched, and other columns are left a
 test "two columns that suit a field about equally are a close call" {
   matching = match_columns([email], ["Second work email", "Home email"], [["a@b.co", "c@d.co"]])
   candidates: List<Candidate> = [
-    Candidate { column: 1, score: 76, shortfall: 0 },
-    Candidate { column: 0, score: 74, shortfall: 2 },
+    Candidate { column: 1, score: 75, shortfall: 0 },
+    Candidate { column: 0, score: 73, shortfall: 2 },
   ]
 
   expect matching.close_calls == [CloseCall { field: "email", suggestion: 1, candidates }]
@@ -83,6 +83,9 @@ test "a lookalike heading is never a confident match" {
     (Field { name: "billing_address_line" }, "Shipping address line", "1 High St"),
     (email, "Email opt-in", "yes"),
     (quantity, "ID", "17"),
+    (Field { name: "amount", kind: :number }, "Tax amount", "3.50"),
+    (Field { name: "order_id", kind: :integer }, "Parent order ID", "17"),
+    (Field { name: "active", kind: :boolean }, "Not active", "yes"),
   )
 
   expect match_columns([field], [heading], [[cell]]).mapping.is_empty()
@@ -111,7 +114,7 @@ test "two fields can't share a name" {
 test "a pin settles a close call" {
   matching =
     match_columns([first_name, last_name], ["Name", "Surname"], [], [:pair("first_name", 0)])
-  expect matching.mapping.get("first_name") == Match { column: 0, score: 51, is_pinned: true }
+  expect matching.mapping.get("first_name") == Match { column: 0, score: 50, is_pinned: true }
   expect settled(matching) == ["first_name=0", "last_name=1"] and matching.missing.is_empty()
 }
 
