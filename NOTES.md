@@ -15,3 +15,23 @@
 4. A match is left open exactly when an assignment without it scores nearly as well.
 5. Shuffling the columns doesn't change which confident matches are made.
 6. Every required field that has no column is reported as missing, and no other is.
+
+## Other rules that a user would notice
+- When assignments tie exactly, which one supplies the suggestions may depend on the columns' order.
+- A close call has no suggestion if the best assignment leaves its field empty.
+- A pin names its field exactly, case included. Repeating a pin is harmless.
+- A pinned match is kept however badly it scores. A required field that's skipped is missing.
+- The headings say how many columns there are. A short row's absent cells are blank, and a long row's
+  extra cells are ignored. A table with no heading row is passed with blank headings.
+- A cell is trimmed. "-", "N/A", "#N/A" and "null", in any case, count as blank.
+- In headings, "#", "no", "nr" and "num" mean "number", "%" and "pct" mean "percent", and "&" means
+  "and". Currency signs, "+", "<" and ">" count as words.
+- A typo is one edit inside a word of five letters or more. Numbers in headings match exactly or not
+  at all.
+- No locale is assumed. A point or a comma may be the decimal mark, and a day may come before or after
+  its month. Month names, booleans and plurals are English.
+- A number may have a currency sign, a percent sign or an exponent. An integer may have none of them.
+- A boolean is true, false, yes, no, their first letters, 1, 0 or x.
+- A date may have a time after it. A spreadsheet's serial day number isn't a date.
+- A phone number has 7 to 15 digits. A URL may leave out its scheme.
+- `one_of` ignores case and accents.
