@@ -19,6 +19,8 @@ pub fn Pin.column(self) -> Int? {
 
 // Two pins conflict if they say different things about one field or one column.
 pub fn Pin.conflicts_with(self, other: Pin) -> Bool {
+  claim result == (rules_out(self, other) or rules_out(other, self))
+
   shares_field = @field() is not none and @field() == other.field()
   shares_column = @column() is not none and @column() == other.column()
   self != other and (shares_field or shares_column)
@@ -32,4 +34,13 @@ pub fn is_column_pinned(pins: [Pin], column: Int) -> Bool {
 
 pub fn pinned_column(pins: [Pin], field: Str) -> Int? {
   (try pins.first_where(pin => pin.field() == field)).column()
+}
+
+pub spec fn rules_out(pin: Pin, other: Pin) -> Bool {
+  :pair(field, column) = pin else return false
+  match other {
+    :pair(other_field, other_column) => (other_field == field) != (other_column == column)
+    :skip_field(skipped) => skipped == field
+    :skip_column(skipped) => skipped == column
+  }
 }
