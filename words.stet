@@ -37,6 +37,8 @@ fn class_of(c: Char) -> Class {
 }
 
 fn starts_word(classes: [Class], at: Size) -> Bool {
+  require at < classes.size
+
   previous = classes.get(at - 1) else return true
   is_boundary(previous, classes[at], classes.get(at + 1) == :lower)
 }
