@@ -53,7 +53,8 @@ column is always its position among the headings, from 0.
 | `missing` | The required fields that aren't in the mapping, including those left open. |
 
 It fails with a `Problem` if two fields share a name, if a pin names a field or a column that isn't
-there, or if two pins contradict each other.
+there, or if two pins contradict each other. It also refuses more than 2^30 columns or about 43
+million fields, though memory would usually run out first.
 
 ## How it decides
 
@@ -109,4 +110,4 @@ panic.
 - A match is left open only if another assignment does come within the margin, and the candidates and
   suggestions are right. These are compared with trying every assignment of small random tables.
 - The scores: how headings are compared, and which cells fit a type.
-- That the call ends without a panic.
+- That the search passes its check. The call is proved to end, and to have no other way to panic.

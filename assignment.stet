@@ -8,12 +8,24 @@ import graph
 
 const max_gain = 100
 
+// The search takes costs of 32 bits, which grow with the number of fields, and 2^30 columns.
+pub const max_fields = (1 << 32) / max_gain - 1
+pub const max_columns = 1 << 30
+
 // What a field gains from a column, compared with staying empty.
 pub type Gain = Int where -1000 <= it <= max_gain
 
+// What the total falls by in a move, or in the cheapest chain of them. One move changes it by 1,100
+// at most. A chain that gained more could be closed by one more move, and improve on the best.
+type Loss = Int where -1100 <= it <= 1100
+
+// The difference of two losses.
+type Price = Int where -2200 <= it <= 2200
+
 // Has a row for each field, and in it a gain for each column.
 pub data Gains { column_count: Size, rows: List<List<Gain>> }
-  where every row in rows { row.size == column_count }
+  where every row in rows { row.size == column_count },
+    rows.size <= max_fields and column_count <= max_columns
 
 // A field's column, or none if it stays empty.
 pub type Choice = Int?
@@ -29,6 +41,10 @@ pub data Solution { best: List<Choice>, contenders: List<List<Contender>> }
 // There's a choice for each field, every column exists, and none is chosen twice.
 pub spec fn is_assignment(gains: Gains, choices: [Choice]) -> Bool {
   choices.size == gains.rows.size and are_distinct_columns(choices, gains.column_count)
+}
+
+pub spec fn is_choice(choice: Choice, column_count: Int) -> Bool {
+  if choice is some(column) { 0 <= column < column_count }
 }
 
 pub spec fn are_distinct_columns(choices: [Choice], column_count: Int) -> Bool {
@@ -71,6 +87,10 @@ pub spec fn is_beyond_doubt(gains: Gains, field: Int, column: Int, margin: Int) 
 pub fn solve(gains: Gains, margin: Size) -> Solution {
   claim is_assignment(gains, result.best) and result.contenders.size == gains.rows.size
 
+  claim every contenders in result.contenders {
+    every each in contenders { is_choice(each.choice, gains.column_count) }
+  }
+
   // Nothing beats the best, and whatever comes within the margin is made of contenders.
   claim every field, contenders in result.contenders {
     accounts_for_rivals(gains, result.best, field, contenders, margin)
@@ -83,18 +103,21 @@ pub fn solve(gains: Gains, margin: Size) -> Solution {
   }
 
   best = best_assignment(gains)
-  if not check_assignment(gains, best) { panic("the solver gave a column out twice") }
+  if not check_assignment(gains, best) { solver_fault() }
   losses = chain_losses(gains, best)
 
   var contenders = List<List<Contender>>()
   for field in 0..best.size {
     prices = prices_for(field, best, losses, gains.column_count)
-    if not check_prices(gains, best, prices) { panic("the solver's assignment isn't the best") }
+    if not check_prices(gains, best, prices) { solver_fault() }
     contenders.push(contenders_at(gains, best, prices, field, margin))
   }
 
   Solution { best, contenders }
 }
+
+// Only a bug in the search, or in the pricing that checks it, can lead here.
+fn solver_fault() -> never { panic("the solver's answer failed its check") }
 
 pub spec fn accounts_for_rivals(
   gains: Gains,
@@ -124,7 +147,8 @@ fn best_assignment(gains: Gains) -> List<Choice> {
 
   List.filled_by(gains.rows.size, field => {
     column = Int(try paired[field])
-    if gains.rows[field][column] >= 0 { some(column) } else { none }
+    gain = gains.rows[field].get(column) else solver_fault()
+    if gain >= 0 { some(column) } else { none }
   })
 }
 
@@ -132,45 +156,61 @@ fn best_assignment(gains: Gains) -> List<Choice> {
 // unused columns. Item [a][b] is the least that the total falls if a gives up its column and b's is
 // there to be taken. Field a may take b's itself, or take that of a third field, which moves on in
 // turn. The pool loses nothing by handing out a column or by getting one back.
-fn chain_losses(gains: Gains, best: [Choice]) -> List<List<Int>> {
+fn chain_losses(gains: Gains, best: [Choice]) -> List<List<Loss>> {
+  proved require is_assignment(gains, best)
+  claim is_square(result, best.size + 1)
+
   var is_unused = List.filled(gains.column_count, true)
   for choice in best {
     if choice is some(column) { is_unused[column] = false }
   }
 
-  var losses = List<List<Int>>()
+  var losses = List<List<Loss>>()
   for field, row in gains.rows {
-    var from_pool = 0
+    var from_pool: Gain = 0
     for column, gain in row {
       if is_unused[column] { from_pool = max(from_pool, gain) }
     }
 
     held = value_of(row, best[field])
-    losses.push(best.map(choice => held - value_of(row, choice)) + [held - from_pool])
+    losses.push(best.map(choice => Loss(held - value_of(row, choice))) + [Loss(held - from_pool)])
   }
 
-  losses.push(List.filled(best.size + 1, 0))
+  losses.push(List.filled(best.size + 1, Loss(0)))
   shorten_paths(edit losses)
   losses
 }
 
 // Floyd and Warshall's algorithm. No cycle is negative, since that would improve on the best
 // assignment.
-fn shorten_paths(edit distances: List<List<Int>>) {
+fn shorten_paths(edit distances: List<List<Loss>>) {
+  proved require is_square(distances, distances.size)
+  claim is_square(distances, old distances.size)
+
   for via in 0..distances.size {
     onward = copy distances[via]
     for edit row in distances {
       to_via = row[via]
-      for to in 0..row.size { row[to] = min(row[to], to_via + onward[to]) }
+      for to in 0..row.size {
+        row[to] = Loss.of(min(row[to], to_via + onward[to])) else solver_fault()
+      }
     }
   }
 }
 
 // Prices each column at what the other fields would lose in all if `field` had it, compared with
 // `field` staying empty. An unused column is free.
-fn prices_for(field: Size, best: [Choice], losses: [List<Int>], column_count: Size) -> List<Int> {
+fn prices_for(
+  field: Size,
+  best: [Choice],
+  losses: [List<Loss>],
+  column_count: Size,
+) -> List<Price> {
+  proved require field < best.size and are_distinct_columns(best, column_count)
+  proved require is_square(losses, best.size + 1)
+
   pool = best.size
-  var prices = List.filled(column_count, 0)
+  var prices = List.filled(column_count, Price(0))
   for holder, choice in best {
     if choice is some(column) { prices[column] = losses[holder][field] - losses[pool][field] }
   }
@@ -192,7 +232,7 @@ fn check_assignment(gains: Gains, choices: [Choice]) -> Bool {
 
 // Checks that at these prices no field would rather have another column or none, and that only
 // chosen columns cost anything. Such prices only exist for a best assignment.
-fn check_prices(gains: Gains, best: [Choice], prices: [Int]) -> Bool {
+fn check_prices(gains: Gains, best: [Choice], prices: [Price]) -> Bool {
   proved require is_assignment(gains, best)
   claim if result { is_equilibrium(gains, best, prices) }
 
@@ -217,13 +257,14 @@ fn check_prices(gains: Gains, best: [Choice], prices: [Int]) -> Bool {
 fn contenders_at(
   gains: Gains,
   best: [Choice],
-  prices: [Int],
+  prices: [Price],
   field: Size,
   margin: Size,
 ) -> List<Contender> {
   proved require is_assignment(gains, best) and is_equilibrium(gains, best, prices)
   proved require field < best.size
   claim accounts_for_rivals(gains, best, field, result, margin)
+  claim every each in result { is_choice(each.choice, gains.column_count) }
   claim every each in result { gain_of(gains, field, each.choice) >= -margin }
 
   row = gains.rows[field]
@@ -242,10 +283,14 @@ fn contenders_at(
   contenders
 }
 
-fn value_of(row: [Gain], choice: Choice) -> Int {
+fn value_of(row: [Gain], choice: Choice) -> Gain {
+  proved require is_choice(choice, row.size)
+
   if choice is some(column) { row[column] } else { 0 }
 }
 
-fn price_of(prices: [Int], choice: Choice) -> Int {
+fn price_of(prices: [Price], choice: Choice) -> Price {
+  proved require is_choice(choice, prices.size)
+
   if choice is some(column) { prices[column] } else { 0 }
 }

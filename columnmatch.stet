@@ -3,7 +3,9 @@
 
 pub module
 
-import ./assignment { Choice, Contender, Gain, Gains }
+must only panic explicitly
+
+import ./assignment { Choice, Contender, Gain, Gains, max_columns, max_fields }
 import ./cells
 import ./pinning
 import ./scoring
@@ -59,6 +61,7 @@ pub type Problem =
   | unknown_field(Text)
   | unknown_column(Int)
   | conflicting_pins(Pin, Pin)
+  | too_large
 
 Problem is Shown {
   fn text(self) -> Text {
@@ -67,6 +70,7 @@ Problem is Shown {
       :unknown_field(name) => "a pin names the field \"{name}\", which isn't declared"
       :unknown_column(column) => "a pin names column {column}, which the table doesn't have"
       :conflicting_pins(a, b) => "the pins {a} and {b} can't both be kept"
+      :too_large => "there are over {max_fields} fields or {max_columns} columns"
     }
   }
 }
@@ -82,7 +86,13 @@ pub fn match_columns(
   pins: [Pin] = [],
   options: Options = Options {},
 ) -> Matching fails Problem {
-  claim succeeds == (are_names_distinct(fields) and can_keep(pins, fields, headings.size))
+  claim never panics except [assignment.solver_fault]
+  claim terminates
+  claim succeeds
+    == (are_names_distinct(fields)
+      and can_keep(pins, fields, headings.size)
+      and is_within_limits(fields.size, headings.size))
+
   claim if succeeds { feeds_each_column_once(result.mapping, headings.size) }
   claim if succeeds {
     every pin in pins { keeps(result.mapping, pin) }
@@ -116,6 +126,7 @@ pub fn match_columns(
     }
   }
 
+  check_size(fields.size, headings.size)
   check_names(fields)
   check_pins(pins, fields, headings.size)
   scores = scoring.score_table(fields, headings, rows)
@@ -150,7 +161,7 @@ pub fn match_columns(
   Matching { mapping, close_calls, missing }
 }
 
-fn settled_match(
+inline fn settled_match(
   field: Str,
   pins: [Pin],
   choice: Choice,
@@ -168,6 +179,10 @@ fn settled_match(
 
 fn is_contested(choice: Choice, contenders: [Contender]) -> Bool {
   contenders.any(contender => contender.choice != choice)
+}
+
+fn check_size(field_count: Size, column_count: Size) fails Problem {
+  if field_count > max_fields or column_count > max_columns { fail :too_large }
 }
 
 fn check_names(fields: [Field]) fails Problem {
@@ -206,6 +221,8 @@ fn gains_around_pins(
   pins: [Pin],
   empty_score: Score,
 ) -> Gains {
+  proved require is_within_limits(fields.size, column_count)
+  proved require scores.size == fields.size and every row in scores { row.size == column_count }
   claim result.column_count == column_count and result.rows.size == fields.size
   claim every at, field in fields {
     every column in 0..column_count {
@@ -225,7 +242,7 @@ fn gains_around_pins(
   Gains { column_count, rows }
 }
 
-fn close_call(
+inline fn close_call(
   field: Str,
   suggestion: Choice,
   contenders: [Contender],
@@ -250,6 +267,10 @@ fn missing_fields(fields: [Field], mapping: Map<Text, Match>) -> List<Text> {
   }
 
   fields.filter(field => field.is_required and not mapping.has(field.name)).map(field => field.name)
+}
+
+pub spec fn is_within_limits(field_count: Int, column_count: Int) -> Bool {
+  field_count <= 42_949_671 and column_count <= 1 << 30
 }
 
 pub spec fn are_names_distinct(fields: [Field]) -> Bool {

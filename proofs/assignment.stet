@@ -4,6 +4,10 @@
 
 part of assignment
 
+spec fn is_square(rows: [List<Loss>], size: Int) -> Bool {
+  rows.size == size and every row in rows { row.size == size }
+}
+
 spec fn cost(prices: [Int], choice: Choice) -> Int {
   if choice is some(column) and 0 <= column < prices.size { prices[column] } else { 0 }
 }
