@@ -98,7 +98,8 @@ These hold for every input, whenever the call returns a matching:
 - Given the scores, any assignment around the pins that lacks a confident match is more than the
   margin behind the best.
 
-It's also proved that the call fails only for the problems listed above, and never accepts one.
+It's also proved that the call fails only for the problems listed above, and never accepts one. The
+`Problem` that it returns is one that the input has.
 
 The search itself isn't proved. **Its answer is checked on every call,** and the proofs rest on that
 check, which is proved to pass only a best assignment with no column used twice. A wrong answer would

@@ -93,6 +93,7 @@ pub fn match_columns(
       and can_keep(pins, fields, headings.size)
       and is_within_limits(fields.size, headings.size))
 
+  claim if fails problem { has_problem(fields, headings.size, pins, problem) }
   claim if succeeds { feeds_each_column_once(result.mapping, headings.size) }
   claim if succeeds {
     every pin in pins { keeps(result.mapping, pin) }
@@ -187,9 +188,16 @@ fn check_size(field_count: Size, column_count: Size) fails Problem {
 
 fn check_names(fields: [Field]) fails Problem {
   claim succeeds == are_names_distinct(fields)
+  claim if fails problem {
+    problem is :duplicate_field(name) and is_repeated(fields, name)
+  }
 
   var seen = Set<Text>()
-  for field in fields {
+  for at, field in fields {
+    invariant every name: Text {
+      seen.has(name) == any earlier in 0..at { fields[earlier].name == name }
+    }
+
     if not seen.add(field.name) { fail :duplicate_field(field.name) }
   }
 }
@@ -197,6 +205,7 @@ fn check_names(fields: [Field]) fails Problem {
 // A pin that can't be kept is refused, since dropping it would override a person's choice.
 fn check_pins(pins: [Pin], fields: [Field], column_count: Size) fails Problem {
   claim succeeds == can_keep(pins, fields, column_count)
+  claim if fails problem { has_problem(fields, column_count, pins, problem) }
 
   for at, pin in pins {
     if pin.field() is some(name) and not fields.any(field => field.name == name) {
@@ -267,6 +276,25 @@ fn missing_fields(fields: [Field], mapping: Map<Text, Match>) -> List<Text> {
   }
 
   fields.filter(field => field.is_required and not mapping.has(field.name)).map(field => field.name)
+}
+
+pub spec fn has_problem(fields: [Field], column_count: Int, pins: [Pin], problem: Problem) -> Bool {
+  match problem {
+    :duplicate_field(name) => is_repeated(fields, name)
+    :unknown_field(name) => (any pin in pins { pin.field() == name })
+      and every field in fields { field.name != name }
+    :unknown_column(column) =>
+      (any pin in pins { pin.column() == column }) and not (0 <= column < column_count)
+    :conflicting_pins(a, b) =>
+      pins.has(a) and pins.has(b) and (pinning.rules_out(a, b) or pinning.rules_out(b, a))
+    :too_large => not is_within_limits(fields.size, column_count)
+  }
+}
+
+pub spec fn is_repeated(fields: [Field], name: Text) -> Bool {
+  any at, field in fields {
+    field.name == name and any earlier in 0..at { fields[earlier].name == name }
+  }
 }
 
 pub spec fn is_within_limits(field_count: Int, column_count: Int) -> Bool {

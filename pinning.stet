@@ -4,6 +4,10 @@
 pub type Pin = pair(Text, Int) | skip_field(Text) | skip_column(Int)
 
 pub fn Pin.field(self) -> Str? {
+  claim every name: Text {
+    (result == name) == (self == :skip_field(name) or (self is :pair(field, _) and field == name))
+  }
+
   match self {
     :pair(field, _) | :skip_field(field) => field
     :skip_column(_) => none
@@ -11,6 +15,10 @@ pub fn Pin.field(self) -> Str? {
 }
 
 pub fn Pin.column(self) -> Int? {
+  claim every at: Int {
+    (result == at) == (self == :skip_column(at) or (self is :pair(_, column) and column == at))
+  }
+
   match self {
     :pair(_, column) | :skip_column(column) => column
     :skip_field(_) => none

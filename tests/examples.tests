@@ -166,3 +166,9 @@ test "a refusal says which pins conflict" {
   problem = Problem.conflicting_pins(:pair("email", 0), :skip_column(0))
   expect "{problem}" == `the pins pair("email", 0) and skip_column(0) can't both be kept`
 }
+
+test "a refusal names the field or the column that's wrong" {
+  expect "{Problem.duplicate_field("email")}" == `two fields are named "email"`
+  expect "{Problem.unknown_field("fax")}" == `a pin names the field "fax", which isn't declared`
+  expect "{Problem.unknown_column(7)}" == "a pin names column 7, which the table doesn't have"
+}
