@@ -95,6 +95,8 @@ These hold for every input, whenever the call returns a matching:
 - No column in the mapping feeds two fields.
 - The mapping keeps every pin, and marks just the pinned matches as pinned.
 - `missing` names the required fields that aren't in the mapping, and no others.
+- A match's or a candidate's `score` is that pairing's, and depends only on the field, the heading and
+  that column's cells.
 - Given the scores, any assignment around the pins that lacks a confident match is more than the
   margin behind the best.
 

@@ -116,6 +116,33 @@ pub fn match_columns(
     }
   }
 
+  // Each score is that pairing's, which depends on just the field, the heading and its cells.
+  claim if succeeds {
+    every field in fields {
+      if result.mapping.get(field.name) is some(found) {
+        found.score
+          == scoring.pair_score(field, headings[found.column], cells.samples(rows, found.column))
+      }
+    }
+  }
+
+  claim if succeeds {
+    every field in fields {
+      every call in result.close_calls {
+        if call.field == field.name {
+          every each in call.candidates {
+            0 <= each.column < headings.size
+              and each.score == scoring.pair_score(
+                field,
+                headings[each.column],
+                cells.samples(rows, each.column),
+              )
+          }
+        }
+      }
+    }
+  }
+
   // Every assignment that does nearly as well as the best makes all the confident matches.
   claim if succeeds {
     scores = scoring.score_table(fields, headings, rows)
@@ -148,6 +175,13 @@ pub fn match_columns(
         solution.contenders[done],
         scores[done],
       )
+    }
+
+    invariant every call in close_calls {
+      any done in 0..at {
+        call.field == fields[done].name
+          and lists_contenders(call.candidates, solution.contenders[done], scores[done])
+      }
     }
 
     (choice, contenders) = (solution.best[at], solution.contenders[at])
@@ -251,12 +285,16 @@ fn gains_around_pins(
   Gains { column_count, rows }
 }
 
-inline fn close_call(
+fn close_call(
   field: Str,
   suggestion: Choice,
   contenders: [Contender],
   scores: [Score],
 ) -> CloseCall {
+  proved require every each in contenders { assignment.is_choice(each.choice, scores.size) }
+  claim result.field == field and result.suggestion == suggestion
+  claim lists_contenders(result.candidates, contenders, scores)
+
   var candidates = contenders.filter_map(contender => {
     column = try contender.choice
     Candidate { column, score: scores[column], shortfall: contender.shortfall }
@@ -276,6 +314,20 @@ fn missing_fields(fields: [Field], mapping: Map<Text, Match>) -> List<Text> {
   }
 
   fields.filter(field => field.is_required and not mapping.has(field.name)).map(field => field.name)
+}
+
+spec fn lists_contenders(
+  candidates: [Candidate],
+  contenders: [Contender],
+  scores: [Score],
+) -> Bool {
+  every candidate in candidates {
+    0 <= candidate.column < scores.size
+      and candidate.score == scores[candidate.column]
+      and any each in contenders {
+        each.choice == candidate.column and each.shortfall == candidate.shortfall
+      }
+  }
 }
 
 pub spec fn has_problem(fields: [Field], column_count: Int, pins: [Pin], problem: Problem) -> Bool {

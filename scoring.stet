@@ -18,28 +18,53 @@ pub data Field {
 
 pub type Score = Int where 0 <= it <= 100
 
+// What one pairing scores, given the cells of its column.
+pub spec fn pair_score(field: Field, heading: Text, samples: [Str]) -> Int {
+  best_wording(Phrase(heading), names_of(field)) + cells.points(field.kind, samples)
+}
+
 // Returns a row for each field, and in it a score for each column.
 pub fn score_table(fields: [Field], headings: [Text], rows: [List<Text>]) -> List<List<Score>> {
   claim result.size == fields.size and every row in result { row.size == headings.size }
   claim terminates
+  claim every at, field in fields {
+    every column, heading in headings {
+      result[at][column] == pair_score(field, heading, cells.samples(rows, column))
+    }
+  }
 
   phrases = headings.map(heading => Phrase(heading))
   samples = List.filled_by(headings.size, column => cells.samples(rows, column))
 
   // Reading the cells is the slow part, so fields of one type share it.
   var fits_by_kind = Map<Kind, List<cells.Points>>(), scores = List<List<Score>>()
-  for field in fields {
-    invariant every _, known in fits_by_kind { known.size == headings.size }
+  for done, field in fields {
+    invariant every kind, known in fits_by_kind {
+      known.size == headings.size and every column in 0..headings.size {
+        known[column] == cells.points(kind, samples[column])
+      }
+    }
+
+    invariant scores.size == done and every row in scores { row.size == headings.size }
+    invariant every at in 0..done {
+      every column, heading in headings {
+        scores[at][column] == pair_score(fields[at], heading, cells.samples(rows, column))
+      }
+    }
 
     fits = fits_by_kind.get_or_insert_by(field.kind, () => {
       samples.map(column => cells.points(field.kind, column))
     })
 
-    names = ([field.name] + field.aliases).map(name => Phrase(name))
+    names = names_of(field)
     scores.push(List.filled_by(headings.size, at => best_wording(phrases[at], names) + fits[at]))
   }
 
   scores
+}
+
+fn names_of(field: Field) -> List<Phrase> {
+  ([field.name] + field.aliases).map(name => Phrase(name))
 }
 
 fn best_wording(heading: Phrase, names: [Phrase]) -> wording.Points {
