@@ -2,7 +2,7 @@
 // is as high as it can be, and finds the choices that do nearly as well. Fields and columns are
 // only positions here.
 
-part proofs/assignment
+part proofs/assignment, proofs/chains
 
 import graph
 
@@ -96,6 +96,15 @@ pub fn solve(gains: Gains, margin: Size) -> Solution {
     accounts_for_rivals(gains, result.best, field, contenders, margin)
   }
 
+  // Each contender is the choice of an assignment that's just its shortfall behind.
+  claim every field, contenders in result.contenders {
+    every each in contenders {
+      each.shortfall <= margin and is_reached(gains, result.best, field, each)
+    }
+  }
+
+  claim every contenders in result.contenders { are_distinct_choices(contenders) }
+
   // A pairing that loses is never chosen, and only contends if it loses no more than the margin.
   claim every field, choice in result.best { gain_of(gains, field, choice) >= 0 }
   claim every field, contenders in result.contenders {
@@ -104,13 +113,20 @@ pub fn solve(gains: Gains, margin: Size) -> Solution {
 
   best = best_assignment(gains)
   if not check_assignment(gains, best) { solver_fault() }
-  losses = chain_losses(gains, best)
+  moves = move_losses(gains, best)
+  spec direct = moves
+  losses = chain_losses(moves)
 
   var contenders = List<List<Contender>>()
   for field in 0..best.size {
     prices = prices_for(field, best, losses, gains.column_count)
     if not check_prices(gains, best, prices) { solver_fault() }
-    contenders.push(contenders_at(gains, best, prices, field, margin))
+    found = contenders_at(gains, best, prices, field, margin)
+    prove every each in found { is_reached(gains, best, field, each) } by {
+      contender_is_reached(gains, best, direct, losses, prices, field, each)
+    }
+
+    contenders.push(found)
   }
 
   Solution { best, contenders }
@@ -129,8 +145,25 @@ pub spec fn accounts_for_rivals(
   every rival: List<Choice> {
     if is_assignment(gains, rival) and 0 <= field < rival.size {
       behind = total(gains, best) - total(gains, rival)
-      behind >= 0 and (behind > margin or any each in contenders { each.choice == rival[field] })
+      behind >= 0
+        and (behind > margin
+          or any each in contenders { each.choice == rival[field] and each.shortfall <= behind })
     }
+  }
+}
+
+pub spec fn is_reached(gains: Gains, best: [Choice], field: Int, contender: Contender) -> Bool {
+  any rival: List<Choice> {
+    is_assignment(gains, rival)
+      and 0 <= field < rival.size
+      and rival[field] == contender.choice
+      and total(gains, best) - total(gains, rival) == contender.shortfall
+  }
+}
+
+pub spec fn are_distinct_choices(contenders: [Contender]) -> Bool {
+  every at, each in contenders {
+    every earlier in 0..at { contenders[earlier].choice != each.choice }
   }
 }
 
@@ -153,22 +186,30 @@ fn best_assignment(gains: Gains) -> List<Choice> {
 }
 
 // Returns a square table, with a row and a column for each field and a last one for the pool of
-// unused columns. Item [a][b] is the least that the total falls if a gives up its column and b's is
-// there to be taken. Field a may take b's itself, or take that of a third field, which moves on in
-// turn. The pool loses nothing by handing out a column or by getting one back.
-fn chain_losses(gains: Gains, best: [Choice]) -> List<List<Loss>> {
+// unused columns. Item [a][b] is what the total falls by if a gives up its column for b's. The pool
+// loses nothing by handing out a column or by getting one back.
+fn move_losses(gains: Gains, best: [Choice]) -> List<List<Loss>> {
   proved require is_assignment(gains, best)
-  claim is_square(result, best.size + 1)
+  claim lists_moves(gains, best, result)
 
   var is_unused = List.filled(gains.column_count, true)
-  for choice in best {
+  for at, choice in best {
+    invariant every column, is_free in is_unused { is_free == not best[..at].has(column) }
+
     if choice is some(column) { is_unused[column] = false }
   }
 
   var losses = List<List<Loss>>()
   for field, row in gains.rows {
+    invariant losses.size == field and every done in losses { done.size == best.size + 1 }
+    invariant every a in 0..field {
+      every b in 0..=best.size { losses[a][b] == move_loss(gains, best, a, b) }
+    }
+
     var from_pool: Gain = 0
     for column, gain in row {
+      invariant from_pool == gain_of(gains, field, best_unused(gains, best, field, column))
+
       if is_unused[column] { from_pool = max(from_pool, gain) }
     }
 
@@ -177,25 +218,44 @@ fn chain_losses(gains: Gains, best: [Choice]) -> List<List<Loss>> {
   }
 
   losses.push(List.filled(best.size + 1, Loss(0)))
-  shorten_paths(edit losses)
   losses
 }
 
-// Floyd and Warshall's algorithm. No cycle is negative, since that would improve on the best
+// Item [a][b] is the least that the total falls if a gives up its column and b's is there to be
+// taken. Field a may take b's itself, or take that of a third field, which moves on in turn. This
+// is Floyd and Warshall's algorithm. No cycle is negative, since that would improve on the best
 // assignment.
-fn shorten_paths(edit distances: List<List<Loss>>) {
-  proved require is_square(distances, distances.size)
-  claim is_square(distances, old distances.size)
+fn chain_losses(take moves: List<List<Loss>>) -> List<List<Loss>> {
+  proved require is_square(moves, moves.size)
+  claim lists_chains(moves, moves.size, result)
 
-  for via in 0..distances.size {
-    onward = copy distances[via]
-    for edit row in distances {
+  spec direct = moves
+  var losses = take moves
+  for via in 0..losses.size {
+    invariant lists_chains(direct, via, losses)
+
+    onward = copy losses[via]
+    for from, edit row in losses {
+      invariant is_square(losses, direct.size)
+      invariant every a in 0..direct.size {
+        every b in 0..direct.size {
+          losses[a][b] == least_loss(direct, if a < from { via + 1 } else { via }, a, b)
+        }
+      }
+
       to_via = row[via]
       for to in 0..row.size {
+        invariant row.size == direct.size
+        invariant every b, loss in row {
+          loss == least_loss(direct, if b < to { via + 1 } else { via }, from, b)
+        }
+
         row[to] = Loss.of(min(row[to], to_via + onward[to])) else solver_fault()
       }
     }
   }
+
+  losses
 }
 
 // Prices each column at what the other fields would lose in all if `field` had it, compared with
@@ -208,6 +268,7 @@ fn prices_for(
 ) -> List<Price> {
   proved require field < best.size and are_distinct_columns(best, column_count)
   proved require is_square(losses, best.size + 1)
+  claim are_chain_prices(best, losses, field, result)
 
   pool = best.size
   var prices = List.filled(column_count, Price(0))
@@ -265,6 +326,11 @@ fn contenders_at(
   proved require field < best.size
   claim accounts_for_rivals(gains, best, field, result, margin)
   claim every each in result { is_choice(each.choice, gains.column_count) }
+  claim are_distinct_choices(result)
+  claim every each in result {
+    each.shortfall == net_gap(gains, best, prices, field, each.choice) <= margin
+  }
+
   claim every each in result { gain_of(gains, field, each.choice) >= -margin }
 
   row = gains.rows[field]

@@ -4,16 +4,19 @@
 
 part of assignment
 
-spec fn is_square(rows: [List<Loss>], size: Int) -> Bool {
-  rows.size == size and every row in rows { row.size == size }
-}
-
 spec fn cost(prices: [Int], choice: Choice) -> Int {
   if choice is some(column) and 0 <= column < prices.size { prices[column] } else { 0 }
 }
 
 spec fn net(gains: Gains, field: Int, choice: Choice, prices: [Int]) -> Int {
   gain_of(gains, field, choice) - cost(prices, choice)
+}
+
+// How much less a field is left with if it makes this choice.
+spec fn net_gap(gains: Gains, best: [Choice], prices: [Int], field: Int, choice: Choice) -> Int {
+  require 0 <= field < best.size
+
+  net(gains, field, best[field], prices) - net(gains, field, choice, prices)
 }
 
 spec fn paid(prices: [Int], choices: [Choice]) -> Int {
@@ -101,12 +104,18 @@ proof fn rivals_are_accounted_for(
       or any each in contenders { each.choice == column }
   }
 
+  require every each in contenders {
+    each.shortfall == net_gap(gains, best, prices, field, each.choice)
+  }
+
   claim accounts_for_rivals(gains, best, field, contenders, margin)
 
   prove every rival: List<Choice> {
     if is_assignment(gains, rival) {
       behind = total(gains, best) - total(gains, rival)
-      behind >= 0 and (behind > margin or any each in contenders { each.choice == rival[field] })
+      behind >= 0
+        and (behind > margin
+          or any each in contenders { each.choice == rival[field] and each.shortfall <= behind })
     }
   } by {
     if is_assignment(gains, rival) { rival_is_behind(gains, best, rival, prices, field) }
