@@ -97,8 +97,8 @@ These hold for every input, whenever the call returns a matching:
 - `missing` names the required fields that aren't in the mapping, and no others.
 - A match's or a candidate's `score` is that pairing's, and depends only on the field, the heading and
   that column's cells.
-- Given the scores, any assignment around the pins that lacks a confident match is more than the
-  margin behind the best.
+- A field has a column exactly if every assignment that keeps the pins, and whose total score is
+  within the margin of the best such, gives it that column.
 
 It's also proved that the call fails only for the problems listed above, and never accepts one. The
 `Problem` that it returns is one that the input has.

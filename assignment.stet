@@ -69,47 +69,11 @@ pub spec fn total(gains: Gains, choices: [Choice]) -> Int {
   total(gains, choices[..last]) + gain_of(gains, last, choices[last])
 }
 
-// Whatever else it does, an assignment that doesn't give the field this column is beaten by more
-// than the margin.
-pub spec fn is_beyond_doubt(gains: Gains, field: Int, column: Int, margin: Int) -> Bool {
-  any best: List<Choice> {
-    is_assignment(gains, best) and every rival: List<Choice> {
-      if is_assignment(gains, rival) and 0 <= field < rival.size and rival[field] != column {
-        total(gains, best) - total(gains, rival) > margin
-      }
-    }
-  }
-}
-
 // Finds a best assignment, and for each field every choice whose shortfall is at most `margin`.
 //
 // The search itself isn't proved. Each field's prices are checked, and the claims follow from that.
 pub fn solve(gains: Gains, margin: Size) -> Solution {
-  claim is_assignment(gains, result.best) and result.contenders.size == gains.rows.size
-
-  claim every contenders in result.contenders {
-    every each in contenders { is_choice(each.choice, gains.column_count) }
-  }
-
-  // Nothing beats the best, and whatever comes within the margin is made of contenders.
-  claim every field, contenders in result.contenders {
-    accounts_for_rivals(gains, result.best, field, contenders, margin)
-  }
-
-  // Each contender is the choice of an assignment that's just its shortfall behind.
-  claim every field, contenders in result.contenders {
-    every each in contenders {
-      each.shortfall <= margin and is_reached(gains, result.best, field, each)
-    }
-  }
-
-  claim every contenders in result.contenders { are_distinct_choices(contenders) }
-
-  // A pairing that loses is never chosen, and only contends if it loses no more than the margin.
-  claim every field, choice in result.best { gain_of(gains, field, choice) >= 0 }
-  claim every field, contenders in result.contenders {
-    every each in contenders { gain_of(gains, field, each.choice) >= -margin }
-  }
+  claim is_solution(gains, margin, result)
 
   best = best_assignment(gains)
   if not check_assignment(gains, best) { solver_fault() }
@@ -135,6 +99,26 @@ pub fn solve(gains: Gains, margin: Size) -> Solution {
 // Only a bug in the search, or in the pricing that checks it, can lead here.
 fn solver_fault() -> never { panic("the solver's answer failed its check") }
 
+pub spec fn is_solution(gains: Gains, margin: Int, solution: Solution) -> Bool {
+  best = solution.best
+  is_assignment(gains, best)
+    and solution.contenders.size == best.size
+    and every field, contenders in solution.contenders {
+      // A pairing that loses is never chosen, and only contends if it loses no more than the
+      // margin.
+      gain_of(gains, field, best[field]) >= 0
+        and (every each in contenders {
+          is_choice(each.choice, gains.column_count)
+            and gain_of(gains, field, each.choice) >= -margin
+            and each.shortfall <= margin
+            and is_reached(gains, best, field, each)
+        })
+        and are_distinct_choices(contenders)
+        and accounts_for_rivals(gains, best, field, contenders, margin)
+    }
+}
+
+// Nothing beats the best, and whatever comes within the margin is made of contenders.
 pub spec fn accounts_for_rivals(
   gains: Gains,
   best: [Choice],
@@ -152,6 +136,7 @@ pub spec fn accounts_for_rivals(
   }
 }
 
+// The contender is the choice of an assignment that's just its shortfall behind.
 pub spec fn is_reached(gains: Gains, best: [Choice], field: Int, contender: Contender) -> Bool {
   any rival: List<Choice> {
     is_assignment(gains, rival)

@@ -7,7 +7,7 @@ must only panic explicitly
 
 part rules, proofs/columnmatch
 
-import ./assignment { Choice, Contender, Gain, Gains, max_columns, max_fields }
+import ./assignment { Choice, Contender, Gain, Gains, Solution, max_columns, max_fields }
 import ./cells
 import ./pinning
 import ./scoring
@@ -88,6 +88,14 @@ pub fn match_columns(
   pins: [Pin] = [],
   options: Options = Options {},
 ) -> Matching fails Problem {
+  spec contest = Contest {
+    fields,
+    column_count: headings.size,
+    scores: scoring.score_table(fields, headings, rows),
+    pins,
+    options,
+  }
+
   claim never panics except [assignment.solver_fault]
   claim terminates
   claim succeeds
@@ -145,13 +153,12 @@ pub fn match_columns(
     }
   }
 
-  // Every assignment that does nearly as well as the best makes all the confident matches.
+  // A field has a column exactly if the best assignment around the pins gives it that column, and
+  // so does every one that does nearly as well.
   claim if succeeds {
-    scores = scoring.score_table(fields, headings, rows)
-    gains = gains_around_pins(fields, headings.size, scores, pins, options.empty_score)
     every at, field in fields {
-      if result.mapping.get(field.name) is some(found) and not found.is_pinned {
-        assignment.is_beyond_doubt(gains, at, found.column, options.margin)
+      every column: Int {
+        (result.column_for(field.name) == column) == contest.is_agreed(at, column)
       }
     }
   }
@@ -163,28 +170,24 @@ pub fn match_columns(
   gains = gains_around_pins(fields, headings.size, scores, pins, options.empty_score)
   solution = assignment.solve(gains, options.margin)
 
+  matching = report(fields, pins, scores, solution)
+
+  prove contest.is_solved(gains, solution)
+  prove contest.is_reported(solution, matching)
+  proof mapping_is_agreed(contest, gains, solution, matching)
+  matching
+}
+
+fn report(fields: [Field], pins: [Pin], scores: [List<Score>], solution: Solution) -> Matching {
+  proved require are_names_distinct(fields), can_report(fields, pins, scores, solution)
+  claim reports_matches(fields, pins, scores, solution, fields.size, result.mapping)
+  claim reports_close_calls(fields, scores, solution, fields.size, result.close_calls)
+  claim result.missing == missing_fields(fields, result.mapping)
+
   var mapping = Map<Text, Match>(), close_calls = List<CloseCall>()
   for at, field in fields {
-    invariant every name, _ in mapping {
-      any done in 0..at { fields[done].name == name }
-    }
-
-    invariant every done in 0..at {
-      mapping.get(fields[done].name) == settled_match(
-        fields[done].name,
-        pins,
-        solution.best[done],
-        solution.contenders[done],
-        scores[done],
-      )
-    }
-
-    invariant every call in close_calls {
-      any done in 0..at {
-        call.field == fields[done].name
-          and lists_contenders(call.candidates, solution.contenders[done], scores[done])
-      }
-    }
+    invariant reports_matches(fields, pins, scores, solution, at, mapping)
+    invariant reports_close_calls(fields, scores, solution, at, close_calls)
 
     (choice, contenders) = (solution.best[at], solution.contenders[at])
     if settled_match(field.name, pins, choice, contenders, scores[at]) is some(found) {
@@ -198,13 +201,17 @@ pub fn match_columns(
   Matching { mapping, close_calls, missing }
 }
 
-inline fn settled_match(
+fn settled_match(
   field: Str,
   pins: [Pin],
   choice: Choice,
   contenders: [Contender],
   scores: [Score],
 ) -> Match? {
+  proved require assignment.is_choice(choice, scores.size)
+  proved require every pin in pins { assignment.is_choice(pin.column(), scores.size) }
+  claim is_settled_match(field, pins, choice, contenders, scores, result)
+
   if pinning.pinned_column(pins, field) is some(column) {
     return Match { column, score: scores[column], is_pinned: true }
   }

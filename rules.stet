@@ -2,6 +2,66 @@
 
 part of columnmatch
 
+// What a call has to decide, once its pairings are scored. An assignment is a list of choices, with
+// a column or none for each field.
+pub spec data Contest {
+  fields: List<Field>,
+  column_count: Int,
+  scores: List<List<Score>>,
+  pins: List<Pin>,
+  options: Options,
+}
+
+// The assignment uses no column twice, and keeps every pin.
+pub spec fn Contest.allows(self, choices: [Choice]) -> Bool {
+  choices.size == @fields.size
+    and assignment.are_distinct_columns(choices, @column_count)
+    and every at, choice in choices {
+      every pin in @pins { permits(pin, @fields[at].name, choice) }
+    }
+}
+
+pub spec fn permits(pin: Pin, field: Text, choice: Choice) -> Bool {
+  match pin {
+    :pair(name, column) => name != field or choice == column
+    :skip_field(name) => name != field or choice is none
+    :skip_column(column) => choice != column
+  }
+}
+
+pub spec fn Contest.score(self, at: Int, choice: Choice) -> Int {
+  if choice is some(column) and 0 <= at < @scores.size and 0 <= column < @scores[at].size {
+    @scores[at][column]
+  } else {
+    @options.empty_score
+  }
+}
+
+pub spec fn Contest.total(self, choices: [Choice]) -> Int {
+  if choices.size == 0 { return 0 }
+  last = choices.size - 1
+  @total(choices[..last]) + @score(last, choices[last])
+}
+
+// The assignment is allowed, and no other that's allowed beats it by more than the margin.
+pub spec fn Contest.is_within(self, margin: Int, choices: [Choice]) -> Bool {
+  @allows(choices) and every rival: List<Choice> {
+    if @allows(rival) { @total(rival) - @total(choices) <= margin }
+  }
+}
+
+// The best assignment makes this choice for the field, or one that does nearly as well.
+pub spec fn Contest.is_plausible(self, at: Int, choice: Choice) -> Bool {
+  any near: List<Choice> {
+    @is_within(@options.margin, near) and 0 <= at < near.size and near[at] == choice
+  }
+}
+
+pub spec fn Contest.is_agreed(self, at: Int, choice: Choice) -> Bool {
+  @is_plausible(at, choice)
+    and every other: Choice { other == choice or not @is_plausible(at, other) }
+}
+
 pub spec fn has_problem(fields: [Field], column_count: Int, pins: [Pin], problem: Problem) -> Bool {
   match problem {
     :duplicate_field(name) => is_repeated(fields, name)
