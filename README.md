@@ -99,6 +99,9 @@ These hold for every input, whenever the call returns a matching:
   that column's cells.
 - A field has a column exactly if every assignment that keeps the pins, and whose total score is
   within the margin of the best such, gives it that column.
+- A field has a close call exactly if those assignments disagree about it. Its candidates are just the
+  columns that they give it, each with its exact shortfall, least first.
+- The mapping and the suggestions together keep the pins, and no assignment that does scores more.
 
 It's also proved that the call fails only for the problems listed above, and never accepts one. The
 `Problem` that it returns is one that the input has.
@@ -110,7 +113,5 @@ panic.
 ## What's only tested
 
 - Shuffling the columns changes no confident match, candidate or missing field.
-- A match is left open only if another assignment does come within the margin, and the candidates and
-  suggestions are right. These are compared with trying every assignment of small random tables.
 - The scores: how headings are compared, and which cells fit a type.
 - That the search passes its check. The call is proved to end, and to have no other way to panic.

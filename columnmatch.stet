@@ -163,6 +163,29 @@ pub fn match_columns(
     }
   }
 
+  // A field has a close call, and just one, exactly if those assignments disagree about it.
+  claim if succeeds {
+    every at, field in fields {
+      result.close_calls.count(call => call.field == field.name)
+        == if contest.is_in_doubt(at) { 1 } else { 0 }
+    }
+  }
+
+  claim if succeeds {
+    every call in result.close_calls {
+      any at, field in fields {
+        field.name == call.field and contest.has_candidates(at, call.candidates)
+      }
+    }
+  }
+
+  // Accepting every suggestion gives an assignment that keeps the pins, and that nothing beats.
+  claim if succeeds {
+    any best: List<Choice> {
+      contest.is_proposed(result, best) and contest.is_within(0, best)
+    }
+  }
+
   check_size(fields.size, headings.size)
   check_names(fields)
   check_pins(pins, fields, headings.size)
@@ -175,19 +198,21 @@ pub fn match_columns(
   prove contest.is_solved(gains, solution)
   prove contest.is_reported(solution, matching)
   proof mapping_is_agreed(contest, gains, solution, matching)
+  proof close_calls_are_real(contest, gains, solution, matching)
+  proof suggestions_are_best(contest, gains, solution, matching)
   matching
 }
 
 fn report(fields: [Field], pins: [Pin], scores: [List<Score>], solution: Solution) -> Matching {
   proved require are_names_distinct(fields), can_report(fields, pins, scores, solution)
   claim reports_matches(fields, pins, scores, solution, fields.size, result.mapping)
-  claim reports_close_calls(fields, scores, solution, fields.size, result.close_calls)
+  claim reports_close_calls(fields, pins, scores, solution, fields.size, result.close_calls)
   claim result.missing == missing_fields(fields, result.mapping)
 
   var mapping = Map<Text, Match>(), close_calls = List<CloseCall>()
   for at, field in fields {
     invariant reports_matches(fields, pins, scores, solution, at, mapping)
-    invariant reports_close_calls(fields, scores, solution, at, close_calls)
+    invariant reports_close_calls(fields, pins, scores, solution, at, close_calls)
 
     (choice, contenders) = (solution.best[at], solution.contenders[at])
     if settled_match(field.name, pins, choice, contenders, scores[at]) is some(found) {
@@ -301,6 +326,7 @@ fn close_call(
   scores: [Score],
 ) -> CloseCall {
   proved require every each in contenders { assignment.is_choice(each.choice, scores.size) }
+  proved require assignment.are_distinct_choices(contenders)
   claim result.field == field and result.suggestion == suggestion
   claim lists_contenders(result.candidates, contenders, scores)
 

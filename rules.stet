@@ -50,10 +50,51 @@ pub spec fn Contest.is_within(self, margin: Int, choices: [Choice]) -> Bool {
   }
 }
 
+// Some assignment within this margin makes this choice for the field.
+pub spec fn Contest.comes_within(self, margin: Int, at: Int, choice: Choice) -> Bool {
+  any near: List<Choice> {
+    @is_within(margin, near) and 0 <= at < near.size and near[at] == choice
+  }
+}
+
 // The best assignment makes this choice for the field, or one that does nearly as well.
 pub spec fn Contest.is_plausible(self, at: Int, choice: Choice) -> Bool {
-  any near: List<Choice> {
-    @is_within(@options.margin, near) and 0 <= at < near.size and near[at] == choice
+  @comes_within(@options.margin, at, choice)
+}
+
+pub spec fn Contest.is_in_doubt(self, at: Int) -> Bool {
+  any choice: Choice {
+    @is_plausible(at, choice) and any other: Choice { other != choice and @is_plausible(at, other) }
+  }
+}
+
+// These are the field's plausible columns, once each, with the least shortfall first. A shortfall
+// is the narrowest margin that its column comes within.
+pub spec fn Contest.has_candidates(self, at: Int, candidates: [Candidate]) -> Bool {
+  (every column: Int {
+    @is_plausible(at, column) == any each in candidates { each.column == column }
+  })
+    and (every each in candidates {
+      @comes_within(each.shortfall, at, each.column)
+        and not @comes_within(each.shortfall - 1, at, each.column)
+    })
+    and are_ranked(candidates)
+}
+
+pub spec fn are_ranked(candidates: [Candidate]) -> Bool {
+  every place, each in candidates {
+    every earlier in 0..place {
+      candidates[earlier].column != each.column and candidates[earlier].shortfall <= each.shortfall
+    }
+  }
+}
+
+// The mapping and the suggestions together are this assignment.
+pub spec fn Contest.is_proposed(self, matching: Matching, choices: [Choice]) -> Bool {
+  choices.size == @fields.size and every at, field in @fields {
+    call = matching.close_calls.first_where(each => each.field == field.name)
+    choices[at]
+      == if call is some(open) { open.suggestion } else { matching.column_for(field.name) }
   }
 }
 

@@ -10,13 +10,15 @@ spec fn lists_contenders(
   contenders: [Contender],
   scores: [Score],
 ) -> Bool {
-  every candidate in candidates {
-    0 <= candidate.column < scores.size
-      and candidate.score == scores[candidate.column]
-      and any each in contenders {
-        each.choice == candidate.column and each.shortfall == candidate.shortfall
-      }
-  }
+  (every candidate in candidates {
+    scores.get(candidate.column) == candidate.score and any each in contenders {
+      each.choice == candidate.column and each.shortfall == candidate.shortfall
+    }
+  })
+    and (every each in contenders {
+      each.choice is none or any candidate in candidates { each.choice == candidate.column }
+    })
+    and are_ranked(candidates)
 }
 
 // There's a row of scores for each field, with every column that a pin or the solution names.
@@ -31,6 +33,7 @@ spec fn can_report(
     and solution.contenders.size == fields.size
     and every at, row in scores {
       assignment.is_choice(solution.best[at], row.size)
+        and assignment.are_distinct_choices(solution.contenders[at])
         and (every each in solution.contenders[at] { assignment.is_choice(each.choice, row.size) })
         and every pin in pins { assignment.is_choice(pin.column(), row.size) }
     }
@@ -78,27 +81,40 @@ spec fn reports_matches(
     }
 }
 
+spec fn is_left_open(field: Str, pins: [Pin], choice: Choice, contenders: [Contender]) -> Bool {
+  pinned_choice(pins, field) is none and any each in contenders { each.choice != choice }
+}
+
+// There's a close call for each of the first `count` fields that's left open, and no other.
 spec fn reports_close_calls(
   fields: [Field],
+  pins: [Pin],
   scores: [List<Score>],
   solution: Solution,
   count: Int,
   calls: [CloseCall],
 ) -> Bool {
-  require count <= fields.size, count <= scores.size, count <= solution.contenders.size
+  require can_report(fields, pins, scores, solution), count <= fields.size
 
-  every call in calls {
+  (every call in calls {
     any at in 0..count {
       call.field == fields[at].name
+        and call.suggestion == solution.best[at]
+        and is_left_open(fields[at].name, pins, solution.best[at], solution.contenders[at])
         and lists_contenders(call.candidates, solution.contenders[at], scores[at])
     }
-  }
+  })
+    and every at, field in fields {
+      is_open =
+        at < count and is_left_open(field.name, pins, solution.best[at], solution.contenders[at])
+      calls.count(call => call.field == field.name) == if is_open { 1 } else { 0 }
+    }
 }
 
 spec fn Contest.is_reported(self, solution: Solution, matching: Matching) -> Bool {
   can_report(@fields, @pins, @scores, solution)
     and reports_matches(@fields, @pins, @scores, solution, @fields.size, matching.mapping)
-    and reports_close_calls(@fields, @scores, solution, @fields.size, matching.close_calls)
+    and reports_close_calls(@fields, @pins, @scores, solution, @fields.size, matching.close_calls)
 }
 
 spec fn pinned_choice(pins: [Pin], field: Str) -> Choice {
@@ -417,4 +433,133 @@ proof fn mapping_is_agreed(contest: Contest, gains: Gains, solution: Solution, m
   prove every at, field in contest.fields {
     if matching.mapping.get(field.name) is some(found) { best[at] == found.column }
   }
+}
+
+proof fn open_means_in_doubt(contest: Contest, at: Int, chosen: Choice, contenders: [Contender]) {
+  require 0 <= at < contest.fields.size, contest.has_contenders(at, chosen, contenders)
+  claim is_left_open(contest.fields[at].name, contest.pins, chosen, contenders)
+    == contest.is_in_doubt(at)
+  claim if contest.is_in_doubt(at) { not contest.is_field_pinned(at) }
+
+  if not contest.is_field_pinned(at) {
+    prove contest.pinned_choice(at) is none
+    if contenders.first_where(each => each.choice != chosen) is some(rival) {
+      prove contest.is_plausible(at, rival.choice) and contest.is_plausible(at, chosen)
+    }
+  }
+}
+
+proof fn shortfall_is_exact(
+  contest: Contest,
+  gains: Gains,
+  solution: Solution,
+  at: Int,
+  contender: Contender,
+) {
+  require contest.is_solved(gains, solution), 0 <= at < contest.fields.size
+  require not contest.is_field_pinned(at), solution.contenders[at].has(contender)
+  claim contest.comes_within(contender.shortfall, at, contender.choice)
+  claim not contest.comes_within(contender.shortfall - 1, at, contender.choice)
+
+  contender_keeps_pins(contest, gains, solution, at, contender)
+  prove every near: List<Choice> {
+    if contest.allows(near) and near[at] == contender.choice {
+      behind = contest.top(gains, solution) - contest.total(near)
+      contest.is_within(contender.shortfall, near) == (behind <= contender.shortfall)
+        and not contest.is_within(contender.shortfall - 1, near)
+    }
+  } by {
+    within_means_near_top(contest, gains, solution, contender.shortfall, near)
+    within_means_near_top(contest, gains, solution, contender.shortfall - 1, near)
+    nothing_beats_top(contest, gains, solution, near)
+    prove assignment.are_distinct_choices(solution.contenders[at])
+    prove every each in solution.contenders[at] {
+      each.choice != contender.choice or each == contender
+    }
+  }
+}
+
+proof fn candidates_are_real(
+  contest: Contest,
+  gains: Gains,
+  solution: Solution,
+  at: Int,
+  candidates: [Candidate],
+) {
+  require contest.is_solved(gains, solution),
+    0 <= at < contest.fields.size,
+    not contest.is_field_pinned(at)
+  require lists_contenders(candidates, solution.contenders[at], contest.scores[at])
+  claim contest.has_candidates(at, candidates)
+
+  contenders_are_plausible(contest, gains, solution, at)
+  prove every each in solution.contenders[at] {
+    contest.comes_within(each.shortfall, at, each.choice)
+      and not contest.comes_within(each.shortfall - 1, at, each.choice)
+  } by {
+    shortfall_is_exact(contest, gains, solution, at, each)
+  }
+}
+
+proof fn close_calls_are_real(
+  contest: Contest,
+  gains: Gains,
+  solution: Solution,
+  matching: Matching,
+) {
+  require contest.is_solved(gains, solution), contest.is_reported(solution, matching)
+  claim every at, field in contest.fields {
+    matching.close_calls.count(call => call.field == field.name)
+      == if contest.is_in_doubt(at) { 1 } else { 0 }
+  }
+
+  claim every call in matching.close_calls {
+    any at, field in contest.fields {
+      field.name == call.field and contest.has_candidates(at, call.candidates)
+    }
+  }
+
+  prove every at, field in contest.fields {
+    is_left_open(field.name, contest.pins, solution.best[at], solution.contenders[at])
+        == contest.is_in_doubt(at)
+      and not (contest.is_in_doubt(at) and contest.is_field_pinned(at))
+  } by {
+    contenders_are_plausible(contest, gains, solution, at)
+    open_means_in_doubt(contest, at, solution.best[at], solution.contenders[at])
+  }
+
+  prove every call in matching.close_calls {
+    every at in 0..contest.fields.size {
+      if not contest.is_field_pinned(at)
+          and lists_contenders(call.candidates, solution.contenders[at], contest.scores[at]) {
+        contest.has_candidates(at, call.candidates)
+      }
+    }
+  } by {
+    candidates_are_real(contest, gains, solution, at, call.candidates)
+  }
+}
+
+proof fn suggestions_are_best(
+  contest: Contest,
+  gains: Gains,
+  solution: Solution,
+  matching: Matching,
+) {
+  require contest.is_solved(gains, solution), contest.is_reported(solution, matching)
+  claim any best: List<Choice> {
+    contest.is_proposed(matching, best) and contest.is_within(0, best)
+  }
+
+  best = contest.with_pins(gains, solution.best)
+  within_means_near_top(contest, gains, solution, 0, best)
+  prove every at, field in contest.fields {
+    call = matching.close_calls.first_where(each => each.field == field.name)
+    best[at] == if call is some(open) { open.suggestion } else { matching.column_for(field.name) }
+  } by {
+    contenders_are_plausible(contest, gains, solution, at)
+    open_means_in_doubt(contest, at, solution.best[at], solution.contenders[at])
+  }
+
+  prove contest.is_proposed(matching, best) and contest.is_within(0, best)
 }
