@@ -102,6 +102,7 @@ These hold for every input, whenever the call returns a matching:
 - A field has a close call exactly if those assignments disagree about it. Its candidates are just the
   columns that they give it, each with its exact shortfall, least first.
 - The mapping and the suggestions together keep the pins, and no assignment that does scores more.
+- Shuffling the columns changes no match, close call, candidate or missing field.
 
 It's also proved that the call fails only for the problems listed above, and never accepts one. The
 `Problem` that it returns is one that the input has.
@@ -112,6 +113,5 @@ panic.
 
 ## What's only tested
 
-- Shuffling the columns changes no confident match, candidate or missing field.
 - The scores: how headings are compared, and which cells fit a type.
 - That the search passes its check. The call is proved to end, and to have no other way to panic.

@@ -34,6 +34,30 @@ pub fn samples(rows: [List<Text>], column: Size) -> List<Str> {
     .filter(cell => not is_among(cell, placeholders))
 }
 
+// A short row's absent cells are blank.
+pub spec fn cell_at(row: [Text], column: Int) -> Text { row.get(column) else "" }
+
+pub proof fn same_cells_give_same_samples(
+  rows: [List<Text>],
+  column: Size,
+  others: [List<Text>],
+  other_column: Size,
+) {
+  require rows.size == others.size
+  require every at, row in rows { cell_at(row, column) == cell_at(others[at], other_column) }
+  decreases rows.size
+  claim samples(rows, column) == samples(others, other_column)
+
+  if rows.size > 0 {
+    same_cells_give_same_samples(
+      rows[..rows.size - 1],
+      column,
+      others[..rows.size - 1],
+      other_column,
+    )
+  }
+}
+
 pub fn points(kind: Kind, cells: [Str]) -> Points {
   if kind is :text or cells.is_empty() { return no_evidence }
 

@@ -1,0 +1,129 @@
+// The rule that compares two calls: shuffling the columns changes no confident match.
+
+part proofs/shuffling
+
+import ./assignment { Choice }
+import ./cells
+import ./columnmatch { Contest, Field, Match, Matching, Options, Pin, can_keep, match_columns }
+import ./scoring
+
+pub data Upload { headings: List<Text>, rows: List<List<Text>>, pins: List<Pin> }
+
+// Only the suggestions, and the order of tied candidates, are left out.
+pub proof fn shuffling_changes_no_match(
+  fields: [Field],
+  upload: Upload,
+  shuffled: Upload,
+  order: [Int],
+  options: Options,
+) {
+  require is_shuffle(upload, shuffled, order)
+  claim if match_columns(fields, upload.headings, upload.rows, upload.pins, options) returns before
+      and match_columns(
+        fields, shuffled.headings, shuffled.rows, shuffled.pins, options,
+      ) returns after {
+    every field in fields { is_treated_alike(field.name, before, after, order) }
+  }
+
+  if match_columns(fields, upload.headings, upload.rows, upload.pins, options) returns before
+      and match_columns(
+        fields, shuffled.headings, shuffled.rows, shuffled.pins, options,
+      ) returns after {
+    first = upload.contest(fields, options)
+    second = shuffled.contest(fields, options)
+    prove every at, field in fields { is_treated_alike(field.name, before, after, order) } by {
+      call_decides_each_field(fields, upload, options, at)
+      call_decides_each_field(fields, shuffled, options, at)
+      contests_are_twins(fields, upload, shuffled, order, options)
+      twins_are_decided_alike(first, second, order, inverse_of(order), at, before, after)
+    }
+  }
+}
+
+// Whether a call succeeds depends on the order of the columns only by way of `can_keep`.
+pub proof fn shuffling_causes_no_refusal(
+  fields: [Field],
+  upload: Upload,
+  shuffled: Upload,
+  order: [Int],
+) {
+  require is_shuffle(upload, shuffled, order)
+  claim can_keep(shuffled.pins, fields, shuffled.headings.size)
+    == can_keep(upload.pins, fields, upload.headings.size)
+
+  inverse = inverse_of(order)
+  prove every at, pin in upload.pins { shuffled.pins[at].field() == pin.field() }
+  prove every at, pin in upload.pins {
+    every other in 0..at {
+      shuffled.pins[other].conflicts_with(shuffled.pins[at])
+        == upload.pins[other].conflicts_with(pin)
+    }
+  }
+}
+
+// An `is_shuffle` that asked too much would leave the rules above true, but about less.
+pub proof fn rotation_is_a_shuffle(a: Text, b: Text, c: Text, cell: Text) {
+  claim is_shuffle(
+    Upload {
+      headings: [a, b, c],
+      rows: [[cell]],
+      pins: [:pair(a, 0), :skip_column(1), :skip_field(b)],
+    },
+    Upload {
+      headings: [b, c, a],
+      rows: [["", "", cell]],
+      pins: [:pair(a, 2), :skip_column(0), :skip_field(b)],
+    },
+    [1, 2, 0],
+  )
+}
+
+// Column `order[i]` has moved to position i, and its heading, cells and pins have moved with it.
+pub spec fn is_shuffle(upload: Upload, shuffled: Upload, order: [Int]) -> Bool {
+  is_permutation(order, range_list(0, upload.headings.size))
+    and shuffled.headings.size == order.size
+    and shuffled.rows.size == upload.rows.size
+    and are_moved_pins(upload.pins, shuffled.pins, order)
+    and every to, from in order {
+      upload.headings.get(from) == shuffled.headings[to] and every at, row in upload.rows {
+        cells.cell_at(shuffled.rows[at], to) == cells.cell_at(row, from)
+      }
+    }
+}
+
+pub spec fn are_moved_pins(pins: [Pin], moved: [Pin], order: [Int]) -> Bool {
+  moved.size == pins.size and every at, pin in pins {
+    match moved[at] {
+      :pair(field, to) => pin is :pair(name, from) and name == field and order.get(to) == from
+      :skip_column(to) => pin is :skip_column(from) and order.get(to) == from
+      :skip_field(_) => pin == moved[at]
+    }
+  }
+}
+
+pub spec fn is_treated_alike(field: Text, before: Matching, after: Matching, order: [Int]) -> Bool {
+  is_moved_match(before.mapping.get(field), after.mapping.get(field), order)
+    and before.missing.has(field) == after.missing.has(field)
+    and before.close_calls.count(call => call.field == field)
+      == after.close_calls.count(call => call.field == field)
+    and every to, from in order {
+      every shortfall: Int {
+        offers(before, field, from, shortfall) == offers(after, field, to, shortfall)
+      }
+    }
+}
+
+pub spec fn is_moved_match(before: Match?, after: Match?, order: [Int]) -> Bool {
+  moved = after else return before is none
+  before is some(found)
+    and order.get(moved.column) == found.column
+    and moved.score == found.score
+    and moved.is_pinned == found.is_pinned
+}
+
+pub spec fn offers(matching: Matching, field: Text, column: Int, shortfall: Int) -> Bool {
+  any call in matching.close_calls {
+    call.field == field
+      and any each in call.candidates { each.column == column and each.shortfall == shortfall }
+  }
+}
