@@ -99,6 +99,7 @@ These hold for every input, whenever the call returns a matching:
   that column's cells.
 - A field has a column exactly if every assignment that keeps the pins, and whose total score is
   within the margin of the best such, gives it that column.
+- A match that isn't pinned scores more than `empty_score` plus `margin`.
 - A field has a close call exactly if those assignments disagree about it. Its candidates are just the
   columns that they give it, each with its exact shortfall, least first.
 - The mapping and the suggestions together keep the pins, and no assignment that does scores more.

@@ -163,6 +163,13 @@ pub fn match_columns(
     }
   }
 
+  // However few its rivals, a weak column is never matched unless a person chose it.
+  claim if succeeds {
+    every _, found in result.mapping {
+      found.is_pinned or found.score > options.empty_score + options.margin
+    }
+  }
+
   // A field has a close call, and just one, exactly if those assignments disagree about it.
   claim if succeeds {
     every at, field in fields {
@@ -198,6 +205,7 @@ pub fn match_columns(
   prove contest.is_solved(gains, solution)
   prove contest.is_reported(solution, matching)
   proof mapping_is_agreed(contest, gains, solution, matching)
+  proof matches_are_strong(contest, gains, solution, matching)
   proof close_calls_are_real(contest, gains, solution, matching)
   proof suggestions_are_best(contest, gains, solution, matching)
   matching

@@ -121,3 +121,15 @@ proof fn rivals_are_accounted_for(
     if is_assignment(gains, rival) { rival_is_behind(gains, best, rival, prices, field) }
   }
 }
+
+// Leaving the field empty is a rival too.
+pub proof fn weak_choice_is_contested(gains: Gains, margin: Int, solution: Solution, field: Int) {
+  require is_solution(gains, margin, solution), 0 <= field < solution.best.size
+  claim gain_of(gains, field, solution.best[field]) > margin
+    or any each in solution.contenders[field] { each.choice is none }
+
+  rival = solution.best.with_item_at(field, none)
+  one_choice_changes(gains, solution.best, field, none)
+  prove is_assignment(gains, rival) and rival[field] is none
+  prove accounts_for_rivals(gains, solution.best, field, solution.contenders[field], margin)
+}

@@ -435,6 +435,26 @@ proof fn mapping_is_agreed(contest: Contest, gains: Gains, solution: Solution, m
   }
 }
 
+proof fn matches_are_strong(
+  contest: Contest,
+  gains: Gains,
+  solution: Solution,
+  matching: Matching,
+) {
+  require contest.is_solved(gains, solution), contest.is_reported(solution, matching)
+  claim every _, found in matching.mapping {
+    found.is_pinned or found.score > contest.options.empty_score + contest.options.margin
+  }
+
+  prove every at, field in contest.fields {
+    if matching.mapping.get(field.name) is some(found) {
+      found.is_pinned or found.score > contest.options.empty_score + contest.options.margin
+    }
+  } by {
+    assignment.weak_choice_is_contested(gains, contest.options.margin, solution, at)
+  }
+}
+
 proof fn open_means_in_doubt(contest: Contest, at: Int, chosen: Choice, contenders: [Contender]) {
   require 0 <= at < contest.fields.size, contest.has_contenders(at, chosen, contenders)
   claim is_left_open(contest.fields[at].name, contest.pins, chosen, contenders)
