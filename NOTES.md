@@ -27,7 +27,7 @@
 - In headings, "#", "no", "nr" and "num" mean "number", "%" and "pct" mean "percent", and "&" means
   "and". Currency signs, "+", "<" and ">" count as words.
 - A typo is one edit inside a word of five letters or more. Numbers in headings match exactly or not
-  at all.
+  at all. Where both sides have numbers in a row, each such run is one number, so "Q1.2" isn't `q2_1`.
 - No locale is assumed. A point or a comma may be the decimal mark, and a day may come before or after
   its month. Month names, booleans and plurals are English.
 - A number may have a currency sign, a percent sign or an exponent. An integer may have none of them.

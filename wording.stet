@@ -26,12 +26,21 @@ const shortest_misspelled_word = 5
 const fillers: List<Text> = ["of", "the"]
 
 // A heading or a name, prepared once so that it can be compared many times.
-pub type Phrase { words: List<Text>, spelling: Text, initials: Text }
+pub type Phrase {
+  words: List<Text>,
+  spelling: Text,
+  initials: Text,
+
+  // The words with each run of numbers made into one, as in "Q1.2", or none if there's no run.
+  dotted: List<Text>?,
+}
 
 pub fn Phrase.new(text: Str) -> Phrase {
   all = words.split(text)
+  kept = all.filter(word => not fillers.has(word))
   Phrase {
-    words: all.filter(word => not fillers.has(word)),
+    dotted: with_runs_joined(kept),
+    words: kept,
     spelling: run_together(all),
     initials: all.map(word => copy unicode.first_graphemes(word, 1)).join(""),
   }
@@ -48,10 +57,29 @@ fn run_together(all: [Text]) -> Text {
   joined
 }
 
+fn with_runs_joined(all: [Text]) -> List<Text>? {
+  var joined = List<Text>()
+  for word in all {
+    if is_number(word) and edit joined.last() is some(previous) and is_number(previous) {
+      previous.add(".{word}")
+    } else {
+      joined.push(word)
+    }
+  }
+
+  if joined.size < all.size { joined } else { none }
+}
+
 pub fn points(heading: Phrase, name: Phrase) -> Points {
   if heading.spelling.is_empty() or name.spelling.is_empty() { return 0 }
   if heading.spelling == name.spelling { return same_spelling }
   if is_acronym(heading, name) or is_acronym(name, heading) { return similar_words }
+
+  // Words may come in any order, but "Q1.2" isn't "Q2.1". A run on just one side may be chance, as
+  // in "Q1 2024" and "2024 Q1".
+  if heading.dotted is some(ours) and name.dotted is some(theirs) {
+    return word_points(compounded(ours, theirs), compounded(theirs, ours))
+  }
 
   word_points(compounded(heading.words, name.words), compounded(name.words, heading.words))
 }

@@ -61,6 +61,18 @@ test "headings that disagree on a word score little" {
 
 test "two numbers don't run together into one" { expect compare("Q1.1", "Q11") == 4 }
 
+test "the parts of a number don't match in another order" {
+  expect compare("Q1.2", "q2_1") == 5
+  expect compare("Size 1.5", "size 5.1") == 5
+  expect compare("Q1.2.3", "q2_3_1") == 5
+  expect compare("1.2", "12") == 0
+}
+
+test "whole numbers can move about in a heading" {
+  expect compare("Q1.2 Age", "age_q1_2") == 45
+  expect compare("Q1 2024", "2024 Q1") == 45
+}
+
 test "unrelated or blank headings score nothing" {
   (heading, name) =
     each(("City", "email"), ("Date", "data"), ("Idea", "id"), ("", "email"), ("", ""), ("--", "?"))

@@ -85,6 +85,7 @@ test "a lookalike heading is never a confident match" {
     (quantity, "ID", "17"),
     (Field { name: "amount", kind: :number }, "Tax amount", "3.50"),
     (Field { name: "order_id", kind: :integer }, "Parent order ID", "17"),
+    (Field { name: "q2_1" }, "Q1.2", "Agree"),
     (Field { name: "active", kind: :boolean }, "Not active", "yes"),
   )
 
