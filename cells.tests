@@ -12,6 +12,7 @@ test "email addresses" {
 test "web addresses" {
   expect fits(:url, each("https://example.com/a?b", "HTTP://intranet", "www.example.com/shop"))
   expect not fits(:url, each("https://", "ann@example.com", "3.50", "see example.com", "a..com"))
+  expect not fits(:url, each("https://example.com is down", "example.com/a b"))
 }
 
 test "phone numbers" {
@@ -19,8 +20,14 @@ test "phone numbers" {
   expect not fits(:phone, each("12345", "2024-01-05", "12345.67", "-5550100", "INV-5550100"))
 }
 
+test "a phone number has 7 to 15 digits, however it's punctuated" {
+  count = each(1..=20)
+  expect fits(:phone, "5".repeat(count)) == (7 <= count <= 15)
+  expect fits(:phone, each("030/5550100", "(+44) 20 7946 0958"))
+}
+
 test "booleans" {
-  expect fits(:boolean, each("TRUE", "no", "Y", "0"))
+  expect fits(:boolean, each("TRUE", "False", "yes", "no", "t", "F", "Y", "n", "1", "0", "x"))
   expect not fits(:boolean, each("maybe", "2"))
 }
 
@@ -35,14 +42,32 @@ test "blank cells, placeholders and short rows give no samples" {
   expect samples(rows, 1) == ["1", "2"]
 }
 
+test "each placeholder is blank, in any case" {
+  expect samples([[each("-", "n/a", "#N/A", " NULL ")], ["none"]], 0) == ["none"]
+}
+
 test "the points follow the share of cells that fit" {
   expect [0, 5, 10, 15, 19, 20].map(count => emails_among(count, 20)) == [0, 5, 10, 30, 46, 50]
+  expect [49, 50, 52, 99].map(count => emails_among(count, 100)) == [9, 10, 11, 49]
 }
 
 test "numbers say less than addresses do, and text says nothing" {
   expect points(:integer, ["1", "2"]) == 30
   expect points(:text, ["1", "2"]) == 25
   expect points(:email, []) == 25
+}
+
+test "each type gets its own points when every cell fits" {
+  (kind, cell, expected) = each(
+    (Kind.number, "1.5", 30),
+    (Kind.boolean, "yes", 30),
+    (Kind.date, "2026-01-05", 50),
+    (Kind.phone, "555 010 0199", 50),
+    (Kind.url, "example.com", 50),
+    (Kind.one_of(["red"]), "red", 50),
+  )
+
+  expect points(kind, [cell]) == expected and points(kind, ["?"]) == 0
 }
 
 test "the order of the cells doesn't matter" (kind: Kind, cells: List<Text>) {

@@ -12,7 +12,9 @@ test "whole numbers, grouped in any locale's way" {
     "1.234",
     "1 234",
     "1\u{202f}234",
+    "1\u{a0}234",
     "1'234",
+    "1’234",
     "12,34,567",
     "123456789012345678901234567890",
   )
@@ -25,6 +27,7 @@ test "fractions, money, percentages and exponents are numbers but not integers" 
     "1.5",
     "1,5",
     ".5",
+    "12.50",
     "0.125",
     "1,234.56",
     "1.234,56",
@@ -52,6 +55,10 @@ test "other things with digits aren't numbers" {
     "1.2.3",
     "1,23,4",
     "1.234.5",
+    "1,2,345",
+    "1,2,34,567",
+    "1 23",
+    "1234 567",
     "2024-01-05",
     "05.01.2024",
     "A12",

@@ -18,6 +18,9 @@ test "word order, plurals and filler words cost little" {
     ("Notes", "note"),
     ("Categories", "category"),
     ("Addresses", "address"),
+    ("Taxes", "tax"),
+    ("Batches", "batch"),
+    ("Name of the owner", "owner_name"),
     ("Customer IDs", "customer_id"),
     ("Zip code (billing)", "billing_zipcode"),
   )
@@ -30,7 +33,10 @@ test "a typo or an abbreviation only resembles the name" {
     ("Adress", "address"),
     ("Emial", "email"),
     ("Горад", "город"),
+    ("Emal", "email"),
     ("Qty", "quantity"),
+    ("Wt", "weight"),
+    ("Amt", "amount"),
     ("Description", "desc"),
     ("DOB", "date of birth"),
     ("County", "country"),
@@ -38,6 +44,25 @@ test "a typo or an abbreviation only resembles the name" {
   )
 
   expect compare(heading, name) == 32
+}
+
+test "a heading of filler words isn't part of every name" { expect compare("Of the", "email") == 0 }
+
+test "words that are too short or too far apart don't resemble each other" {
+  (heading, name) = each(
+    ("Sate", "site"),    // A typo needs five letters.
+    ("Style", "state"),  // It's also just one edit.
+    ("Cat", "contact"),  // An abbreviation that skips letters has no vowels after the first.
+    ("Cost", "customer"),
+    ("Pay", "priority_a"),
+    ("Qtz", "quantity"),
+    ("Гд", "город"),
+    ("Q", "quantity"),
+    ("As", "a"),           // One letter has no plural.
+    ("FN", "first name"),  // An acronym needs three letters.
+  )
+
+  expect compare(heading, name) == 0
 }
 
 test "each extra word lowers the resemblance" {
@@ -59,13 +84,19 @@ test "headings that disagree on a word score little" {
   expect compare(heading, name) == 5
 }
 
-test "two numbers don't run together into one" { expect compare("Q1.1", "Q11") == 4 }
+test "two numbers don't run together into one" {
+  expect compare("Q1.1", "Q11") == 4 and compare("1.2", "12") == 0
+}
 
 test "the parts of a number don't match in another order" {
   expect compare("Q1.2", "q2_1") == 5
   expect compare("Size 1.5", "size 5.1") == 5
   expect compare("Q1.2.3", "q2_3_1") == 5
-  expect compare("1.2", "12") == 0
+}
+
+test "another number always counts as a disagreement" (a: u16, b: u16) {
+  expect compare("Sales {a}", "sales_{b}") == if a == b { 50 } else { 5 }
+  expect compare("Q{a}.{b}", "q{b}_{a}") == if a == b { 50 } else { 5 }
 }
 
 test "whole numbers can move about in a heading" {
@@ -78,6 +109,13 @@ test "unrelated or blank headings score nothing" {
     each(("City", "email"), ("Date", "data"), ("Idea", "id"), ("", "email"), ("", ""), ("--", "?"))
 
   expect compare(heading, name) == 0
+}
+
+// "Ship date" over a column of dates would be a confident match if it got 11.
+test "however much else they share, headings that disagree stay under 10 and extra words under 30" {
+  shared = "word ".repeat(200)
+  expect compare("{shared} ship", "{shared} order") == 9
+  expect compare("{shared} ship", shared) == 29
 }
 
 test "any two texts can be compared, and a text with words matches itself" (a: Text, b: Text) {

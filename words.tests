@@ -19,11 +19,15 @@ test "other scripts keep their words" {
   expect split("Дата рождения") == ["дата", "рождения"]
   expect split("ग्राहक नाम") == ["ग्राहक", "नाम"]
   expect split("氏名") == ["氏名"]
+  expect split("メール").size == 1  // Its long vowel mark looks like a dash.
 }
 
 test "a symbol that means something is a word" {
   expect split(each("Order #", "Order No.", "order_nr")) == ["order", "number"]
-  expect split("Discount%") == ["discount", "percent"]
+  expect split("Order num") == ["order", "number"]
+  expect split(each("Discount%", "discount_pct")) == ["discount", "percent"]
+  expect split("R&D") == ["r", "and", "d"]
+  expect split("<18 >65 65+") == ["<", "18", ">", "65", "65", "+"]
   expect split("Price (€)") == ["price", "€"]
 }
 
