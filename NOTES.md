@@ -18,6 +18,7 @@
 
 ## Other rules that a user would notice
 - When assignments tie exactly, which one supplies the suggestions may depend on the columns' order.
+- Of candidates with the same shortfall, the suggestion comes first, and then the higher score.
 - A close call has no suggestion if the best assignment leaves its field empty.
 - A pin names its field exactly, case included. Repeating a pin is harmless.
 - A pinned match is kept however badly it scores. A required field that's skipped is missing.

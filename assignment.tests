@@ -108,6 +108,23 @@ test "a shortfall is what solving again with that choice forced loses" {
   }
 }
 
+// The one panic that's left is for an answer that fails its check, or a chain that gains too much.
+// Gains at the ends of their range come closest to that, and ties give the longest chains.
+test "the search passes its check on larger tables" (seed: Int) {
+  var rng = random.new(seed)
+  pool: List<Gain> = [-1000, -101, -1, 0, 1, 99, 100]
+  values = rng.sample(pool, rng.between(1, pool.size))
+  (field_count, column_count) = (rng.between(1, 30), rng.between(1, 30))
+  rows = List.filled_by(field_count, _ => {
+    List.filled_by(column_count, _ => values[rng.below(values.size)])
+  })
+
+  solution = solve(gains_of(rows), 0)
+  for field, choice in solution.best {
+    expect solution.contenders[field].has(Contender { choice, shortfall: 0 })
+  }
+}
+
 test "the checks turn down a shared column, and an assignment that isn't the best" {
   gains = gains_of([[50, 40], [45, 5]])
   expect not check_assignment(gains, [some(0), some(0)])

@@ -103,6 +103,10 @@ test "there may be no rows, no columns or no fields" {
   expect match_columns([], ["Email"], []).mapping.is_empty()
 }
 
+test "by default a column has to beat 50, and 10 points behind is nearly as well" {
+  expect Options {} == Options { empty_score: 50, margin: 10 }
+}
+
 test "a lower empty score lets cells alone decide" {
   options = Options { empty_score: 35 }
   expect settled(match_columns([email], [""], [["a@b.co"]], options: options)) == ["email=0"]

@@ -184,6 +184,28 @@ test "shuffling the fields, rows and pins changes no match" (seed: Int) {
   expect upload.matched().mapping == before
 }
 
+test "results follow the fields' order, and ties go to the suggestion and then the score" (
+  seed: Int,
+) {
+  var rng = random.new(seed)
+  upload = random_upload(edit rng, 6, 12)
+  matching = upload.matched()
+  names = upload.fields.map(field => field.name)
+  for listed in [
+    matching.mapping.keys(),
+    matching.close_calls.map(call => call.field),
+    matching.missing,
+  ] {
+    expect listed == names.filter(name => listed.has(name))
+  }
+
+  for call in matching.close_calls {
+    if call.suggestion is some(column) { expect call.candidates[0].column == column }
+    others = call.candidates.filter(each => each.column != call.suggestion)
+    expect others.map(each => (each.shortfall, -each.score)).is_sorted()
+  }
+}
+
 test "accepting a suggestion never disturbs a settled match" (seed: Int) {
   var rng = random.new(seed)
   var upload = random_upload(edit rng, 6, 12)
