@@ -187,9 +187,6 @@ fn move_losses(gains: Gains, best: [Choice]) -> List<List<Loss>> {
   var losses = List<List<Loss>>()
   for field, row in gains.rows {
     invariant losses.size == field and every done in losses { done.size == best.size + 1 }
-    invariant every a in 0..field {
-      every b in 0..=best.size { losses[a][b] == move_loss(gains, best, a, b) }
-    }
 
     var from_pool: Gain = 0
     for column, gain in row {
@@ -217,11 +214,11 @@ fn chain_losses(take moves: List<List<Loss>>) -> List<List<Loss>> {
   spec direct = moves
   var losses = take moves
   for via in 0..losses.size {
+    // So far, a chain may only pass through the nodes before `via`.
     invariant lists_chains(direct, via, losses)
 
     onward = copy losses[via]
     for from, edit row in losses {
-      invariant is_square(losses, direct.size)
       invariant every a in 0..direct.size {
         every b in 0..direct.size {
           losses[a][b] == least_loss(direct, if a < from { via + 1 } else { via }, a, b)
@@ -230,7 +227,6 @@ fn chain_losses(take moves: List<List<Loss>>) -> List<List<Loss>> {
 
       to_via = row[via]
       for to in 0..row.size {
-        invariant row.size == direct.size
         invariant every b, loss in row {
           loss == least_loss(direct, if b < to { via + 1 } else { via }, from, b)
         }

@@ -202,8 +202,6 @@ pub fn match_columns(
 
   matching = report(fields, pins, scores, solution)
 
-  prove contest.is_solved(gains, solution)
-  prove contest.is_reported(solution, matching)
   proof mapping_is_agreed(contest, gains, solution, matching)
   proof matches_are_strong(contest, gains, solution, matching)
   proof close_calls_are_real(contest, gains, solution, matching)

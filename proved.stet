@@ -53,12 +53,6 @@ pub proof fn shuffling_causes_no_refusal(
 
   inverse = inverse_of(order)
   prove every at, pin in upload.pins { shuffled.pins[at].field() == pin.field() }
-  prove every at, pin in upload.pins {
-    every other in 0..at {
-      shuffled.pins[other].conflicts_with(shuffled.pins[at])
-        == upload.pins[other].conflicts_with(pin)
-    }
-  }
 }
 
 // An `is_shuffle` that asked too much would leave the rules above true, but about less.

@@ -46,11 +46,6 @@ pub fn score_table(fields: [Field], headings: [Text], rows: [List<Text>]) -> Lis
     }
 
     invariant scores.size == done and every row in scores { row.size == headings.size }
-    invariant every at in 0..done {
-      every column, heading in headings {
-        scores[at][column] == pair_score(fields[at], heading, cells.samples(rows, column))
-      }
-    }
 
     fits = fits_by_kind.get_or_insert_by(field.kind, () => {
       samples.map(column => cells.points(field.kind, column))

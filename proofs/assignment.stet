@@ -128,8 +128,8 @@ pub proof fn weak_choice_is_contested(gains: Gains, margin: Int, solution: Solut
   claim gain_of(gains, field, solution.best[field]) > margin
     or any each in solution.contenders[field] { each.choice is none }
 
-  rival = solution.best.with_item_at(field, none)
   one_choice_changes(gains, solution.best, field, none)
-  prove is_assignment(gains, rival) and rival[field] is none
-  prove accounts_for_rivals(gains, solution.best, field, solution.contenders[field], margin)
+
+  // This rival is behind by just the field's gain.
+  prove is_assignment(gains, solution.best.with_item_at(field, none))
 }

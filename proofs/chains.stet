@@ -93,12 +93,7 @@ proof fn joined_losses_add_up(moves: [List<Loss>], first: [Int], second: [Int]) 
   claim chain_loss(moves, first + second[1..])
     == chain_loss(moves, first) + chain_loss(moves, second)
 
-  if first.size > 1 {
-    joined_losses_add_up(moves, first[1..], second)
-    prove (first + second[1..])[1..] == first[1..] + second[1..]
-  } else {
-    prove first + second[1..] == second
-  }
+  if first.size > 1 { joined_losses_add_up(moves, first[1..], second) }
 }
 
 spec fn cheapest_chain(moves: [List<Loss>], count: Int, a: Int, b: Int) -> [Int] {
@@ -138,11 +133,6 @@ proof fn detour_gains_nothing(
 
   if length > 0 {
     detour_gains_nothing(gains, best, moves, prices, chain[1..], length - 1)
-    prove chain[1..][length - 1..] == chain[length..]
-    prove cost(prices, taken(gains, best, chain[0], chain[1]))
-      == cost(prices, held_by(best, chain[1]))
-    prove move_loss(gains, best, chain[0], chain[1])
-      >= cost(prices, held_by(best, chain[0])) - cost(prices, held_by(best, chain[1]))
   }
 }
 
@@ -153,12 +143,7 @@ proof fn one_choice_changes(gains: Gains, choices: [Choice], field: Int, choice:
     == total(gains, choices) - gain_of(gains, field, choices[field]) + gain_of(gains, field, choice)
 
   last = choices.size - 1
-  if field < last {
-    one_choice_changes(gains, choices[..last], field, choice)
-    prove choices.with_item_at(field, choice)[..last] == choices[..last].with_item_at(field, choice)
-  } else {
-    prove choices.with_item_at(field, choice)[..last] == choices[..last]
-  }
+  if field < last { one_choice_changes(gains, choices[..last], field, choice) }
 }
 
 // Whatever the node had is there to be taken.
@@ -231,11 +216,10 @@ proof fn contender_is_reached(
   chain = cheapest_chain(moves, moves.size, holder, field)
   vacated = after_chain(gains, best, moves, prices, field, chain)
   rival = vacated.with_item_at(field, choice)
-  prove choice is none or not vacated.has(choice)
-  prove is_assignment(gains, rival)
   one_choice_changes(gains, vacated, field, choice)
   rival_is_behind(gains, best, rival, prices, field)
+
+  // The prices say that the rival is at least the shortfall behind, and the chain says at most.
   prove item(losses, field, field) <= 0 and item(losses, best.size, field) <= 0
-  prove chain_loss(moves, chain) == item(losses, holder, field)
   prove total(gains, best) - total(gains, rival) == contender.shortfall
 }

@@ -346,7 +346,6 @@ proof fn contenders_are_plausible(contest: Contest, gains: Gains, solution: Solu
   }
 
   best = contest.with_pins(gains, solution.best)
-  within_means_near_top(contest, gains, solution, margin, best)
   prove contest.is_plausible(at, best[at])
   prove every near: List<Choice> {
     if contest.is_within(margin, near) {
@@ -386,17 +385,6 @@ proof fn settled_match_is_agreed(
     found,
   )
   claim every column: Int { (found?.column == column) == contest.is_agreed(at, column) }
-
-  prove if not contest.is_field_pinned(at) { contest.pinned_choice(at) is none }
-
-  if contest.is_field_pinned(at) {
-    prove found?.column == contest.pinned_choice(at)
-  } else if contenders.first_where(each => each.choice != chosen) is some(rival) {
-    prove contest.is_plausible(at, rival.choice) and contest.is_plausible(at, chosen)
-    prove found is none
-  } else {
-    prove contest.is_agreed(at, chosen) and found?.column == chosen
-  }
 }
 
 proof fn mapping_is_agreed(contest: Contest, gains: Gains, solution: Solution, matching: Matching) {
@@ -455,20 +443,6 @@ proof fn matches_are_strong(
   }
 }
 
-proof fn open_means_in_doubt(contest: Contest, at: Int, chosen: Choice, contenders: [Contender]) {
-  require 0 <= at < contest.fields.size, contest.has_contenders(at, chosen, contenders)
-  claim is_left_open(contest.fields[at].name, contest.pins, chosen, contenders)
-    == contest.is_in_doubt(at)
-  claim if contest.is_in_doubt(at) { not contest.is_field_pinned(at) }
-
-  if not contest.is_field_pinned(at) {
-    prove contest.pinned_choice(at) is none
-    if contenders.first_where(each => each.choice != chosen) is some(rival) {
-      prove contest.is_plausible(at, rival.choice) and contest.is_plausible(at, chosen)
-    }
-  }
-}
-
 proof fn shortfall_is_exact(
   contest: Contest,
   gains: Gains,
@@ -490,12 +464,7 @@ proof fn shortfall_is_exact(
     }
   } by {
     within_means_near_top(contest, gains, solution, contender.shortfall, near)
-    within_means_near_top(contest, gains, solution, contender.shortfall - 1, near)
     nothing_beats_top(contest, gains, solution, near)
-    prove assignment.are_distinct_choices(solution.contenders[at])
-    prove every each in solution.contenders[at] {
-      each.choice != contender.choice or each == contender
-    }
   }
 }
 
@@ -545,7 +514,6 @@ proof fn close_calls_are_real(
       and not (contest.is_in_doubt(at) and contest.is_field_pinned(at))
   } by {
     contenders_are_plausible(contest, gains, solution, at)
-    open_means_in_doubt(contest, at, solution.best[at], solution.contenders[at])
   }
 
   prove every call in matching.close_calls {
@@ -576,10 +544,5 @@ proof fn suggestions_are_best(
   prove every at, field in contest.fields {
     call = matching.close_calls.first_where(each => each.field == field.name)
     best[at] == if call is some(open) { open.suggestion } else { matching.column_for(field.name) }
-  } by {
-    contenders_are_plausible(contest, gains, solution, at)
-    open_means_in_doubt(contest, at, solution.best[at], solution.contenders[at])
   }
-
-  prove contest.is_proposed(matching, best) and contest.is_within(0, best)
 }

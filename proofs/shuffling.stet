@@ -144,8 +144,6 @@ proof fn contests_are_twins(
     cells.same_cells_give_same_samples(shuffled.rows, to, upload.rows, from)
     prove first.score(at, from)
       == scoring.pair_score(field, upload.headings[from], cells.samples(upload.rows, from))
-    prove second.score(at, to)
-      == scoring.pair_score(field, shuffled.headings[to], cells.samples(shuffled.rows, to))
   }
 }
 
@@ -186,7 +184,6 @@ proof fn plausible_choices_carry_over(
     }
   }
 
-  twins_are_mutual(first, second, order, inverse)
   prove every choice: Choice {
     if second.is_plausible(at, choice) {
       assignment.is_choice(choice, order.size) and first.is_plausible(at, moved_back(choice, order))
@@ -235,7 +232,6 @@ proof fn offer_is_determined(
   if matching.close_calls.first_where(each => each.field == name) is some(call) {
     prove contest.is_in_doubt(at) and contest.has_candidates(at, call.candidates)
     if call.candidates.first_where(each => each.column == column) is some(candidate) {
-      wider_margin_admits_more(contest, candidate.shortfall, shortfall - 1, at, column)
       wider_margin_admits_more(contest, shortfall, candidate.shortfall - 1, at, column)
     }
   }
@@ -255,20 +251,9 @@ proof fn twins_are_decided_alike(
   claim is_treated_alike(first.fields[at].name, before, after, order)
 
   name = first.fields[at].name
-  twins_are_mutual(first, second, order, inverse)
   plausible_choices_carry_over(first, second, order, inverse, at)
   plausible_choices_carry_over(second, first, inverse, order, at)
-  if after.mapping.get(name) is some(moved) {
-    prove second.is_agreed(at, moved.column)
-    prove before.column_for(name) == order[moved.column]
-    prove second.pins.has(:pair(name, moved.column))
-      == first.pins.has(:pair(name, order[moved.column]))
-  } else if before.mapping.get(name) is some(found) {
-    prove first.is_agreed(at, found.column)
-    prove after.column_for(name) == inverse[found.column]
-  }
 
-  prove is_moved_match(before.mapping.get(name), after.mapping.get(name), order)
   prove every to, from in order {
     every shortfall: Int {
       offers(before, name, from, shortfall) == offers(after, name, to, shortfall)
@@ -294,7 +279,6 @@ proof fn twins_are_as_near(
   require are_twins(first, second, order, inverse), 0 <= to < order.size
   claim second.comes_within(margin, at, to) == first.comes_within(margin, at, order[to])
 
-  twins_are_mutual(first, second, order, inverse)
   twin_is_as_near(first, second, order, inverse, margin, at, to)
   twin_is_as_near(second, first, inverse, order, margin, at, order[to])
 }
