@@ -78,7 +78,11 @@ Problem is Shown {
 }
 
 // Returns the column that feeds a field, or none if the field isn't in the mapping.
-pub fn Matching.column_for(self, field: Str) -> Int? { @mapping.get(field)?.column }
+pub fn Matching.column_for(self, field: Str) -> Int? {
+  claim if @mapping.get(field) is some(found) { result == found.column } else { result is none }
+
+  @mapping.get(field)?.column
+}
 
 // Matches a table's columns to the fields. `rows` are samples, and don't include the headings.
 pub fn match_columns(
@@ -104,6 +108,12 @@ pub fn match_columns(
       and is_within_limits(fields.size, headings.size))
 
   claim if fails problem { has_problem(fields, headings.size, pins, problem) }
+  claim if succeeds {
+    every name, _ in result.mapping {
+      any field in fields { field.name == name }
+    }
+  }
+
   claim if succeeds { feeds_each_column_once(result.mapping, headings.size) }
   claim if succeeds {
     every pin in pins { keeps(result.mapping, pin) }
@@ -163,13 +173,6 @@ pub fn match_columns(
     }
   }
 
-  // However few its rivals, a weak column is never matched unless a person chose it.
-  claim if succeeds {
-    every _, found in result.mapping {
-      found.is_pinned or found.score > options.empty_score + options.margin
-    }
-  }
-
   // A field has a close call, and just one, exactly if those assignments disagree about it.
   claim if succeeds {
     every at, field in fields {
@@ -183,6 +186,13 @@ pub fn match_columns(
       any at, field in fields {
         field.name == call.field and contest.has_candidates(at, call.candidates)
       }
+    }
+  }
+
+  // However few its rivals, a weak column is never matched unless a person chose it.
+  claim if succeeds {
+    every _, found in result.mapping {
+      found.is_pinned or found.score > options.empty_score + options.margin
     }
   }
 
