@@ -7,6 +7,8 @@
   pairing scores up to 100. The caller can change that.
 - **Can a column's cells make a confident match without help from its heading?** Taken as no, with
   the default options. A column of addresses headed "Referrer" is only suggested for `email`.
+- **Does the order of a heading's words ever matter?** Taken as no, apart from numbers in a row. So if
+  it's the only such column, "Row 1 col 2" is a confident match for `row_2_col_1`.
 
 ## Rules that must always hold
 1. No column feeds two fields.
@@ -15,6 +17,8 @@
 4. A match is left open exactly when an assignment without it scores nearly as well.
 5. Shuffling the columns doesn't change which confident matches are made.
 6. Every required field that has no column is reported as missing, and no other is.
+7. A refusal names a problem that the input has.
+8. Nothing in a heading or a cell makes the call panic or run forever.
 
 ## Other rules that a user would notice
 - When assignments tie exactly, which one supplies the suggestions may depend on the columns' order.

@@ -85,34 +85,52 @@ column of addresses, it's a confident match for `email`. Use aliases for synonym
 and show people the mapping before you import. Fitting a type isn't validation either, so parse the
 cells yourself.
 
-On one core, 30 fields, 50 columns and 100 rows take about a millisecond. 1,000 fields and 1,000
-columns take under two seconds, as do 100 fields and 16,384 columns
+On one core, 30 fields, 50 columns and 100 rows take a few milliseconds. 1,000 fields and 1,000
+columns take about two seconds, as do 100 fields and 16,384 columns
 ([bench/main.stet](bench/main.stet)).
 
 ## What's proved
 
+The claims are on `match_columns` and in [proved.stet](proved.stet), and [rules.stet](rules.stet)
+defines their terms. Here an assignment is one that keeps the pins and uses no column twice. It's
+*near* if its total score is within the margin of the best.
+
 These hold for every input, whenever the call returns a matching:
-- No column in the mapping feeds two fields.
+- The mapping has only your fields, and no column in it feeds two of them.
 - The mapping keeps every pin, and marks just the pinned matches as pinned.
-- `missing` names the required fields that aren't in the mapping, and no others.
-- A match's or a candidate's `score` is that pairing's, and depends only on the field, the heading and
-  that column's cells.
-- A field has a column exactly if every assignment that keeps the pins, and whose total score is
-  within the margin of the best such, gives it that column.
+- A field has a column exactly if every near assignment gives it that column.
+- A field has a close call exactly if the near assignments disagree about it. Its candidates are just
+  the columns that they give it, each with its exact shortfall, least first.
+- The mapping and the suggestions together are a best assignment.
 - A match that isn't pinned scores more than `empty_score` plus `margin`.
-- A field has a close call exactly if those assignments disagree about it. Its candidates are just the
-  columns that they give it, each with its exact shortfall, least first.
-- The mapping and the suggestions together keep the pins, and no assignment that does scores more.
-- Shuffling the columns changes no match, close call, candidate or missing field.
+- `missing` names the required fields that aren't in the mapping, and no others.
+- A match's or a candidate's `score` is that pairing's, and depends only on the field, the heading
+  and that column's cells.
+- Shuffling the columns, along with their cells and pins, changes no match, candidate or missing
+  field, and causes no refusal. Where there's a tie, it may change the suggestions and the order of
+  the candidates.
 
-It's also proved that the call fails only for the problems listed above, and never accepts one. The
-`Problem` that it returns is one that the input has.
+It's also proved that:
+- The call fails only for the problems listed above, and never accepts one. The `Problem` that it
+  returns is one that the input has.
+- The call ends, and can panic only if the search fails its check. Scoring a heading or a cell can't
+  panic at all.
 
-The search itself isn't proved. **Its answer is checked on every call,** and the proofs rest on that
-check, which is proved to pass only a best assignment with no column used twice. A wrong answer would
-panic.
+The proofs take the scores as they are, and don't say that a score is sensible. They put no limit on
+time or memory, so limit the size of an upload yourself. They rely on the claims of Stet's libraries.
+
+## What's checked at run time
+
+The search for the best assignment isn't proved. **Its answer is checked on every call,** and the
+proofs rest on that check, which is proved to pass only a best assignment with no column used twice.
+A wrong answer would panic. That's the one `panic` that `stet add` reports.
 
 ## What's only tested
 
-- The scores: how headings are compared, and which cells fit a type.
-- That the search passes its check. The call is proved to end, and to have no other way to panic.
+- That the search passes its check, on random tables of up to 30 fields and 30 columns and on one of
+  60 by 60.
+- The scores: how headings are compared, which cells fit a type, and the points in the tables above.
+- That the results are in the order of the fields, and how tied candidates are ordered.
+- That shuffling the fields, the rows or the pins changes no match.
+- That pinning a suggestion disturbs no other match.
+- The wording of each `Problem`.
