@@ -92,6 +92,13 @@ test "a lookalike heading is never a confident match" {
   expect match_columns([field], [heading], [[cell]]).mapping.is_empty()
 }
 
+test "a date's weekday or time doesn't hand its field to another column" {
+  field = Field { name: "order_date", kind: :date }
+  cell = each("Friday, January 5, 2024", "2024-01-05 09:30:00 EST", "1/5/24 9:30 a.m.")
+  matching = match_columns([field], ["Order date", "Previous order date"], [[cell, "2023-12-01"]])
+  expect settled(matching) == ["order_date=0"]
+}
+
 test "only required fields are missing" {
   matching = match_columns([email, last_name, first_name], ["Colour"], [["red"]])
   expect matching.missing == ["email", "first_name"] and matching.close_calls.is_empty()
