@@ -1,3 +1,5 @@
+import random
+
 test "dates in figures, in any usual order" {
   expect is_date(each("2024-02-29", "2024/1/5", "31/12/2024", "12/31/24", "5.1.2024", "20240105"))
 }
@@ -45,6 +47,23 @@ test "other things with digits" {
 test "every date is recognized" (day: time.DayNumber) {
   date = time.Date.from_day_number(day)
   expect is_date("{date}") and is_date("{date.day}/{date.month}/{date.year.zero_pad(4)}")
+}
+
+const weekday_forms: List<Text> = ["", "Friday, ", "Sat ", "tues. ", "WED, "]
+const time_joints: List<Text> = [" ", "T", ", ", " at "]
+const clocks: List<Text> = ["9:30", "09:30:00", "11:59:59.250", "11:59:59,250"]
+const day_halves: List<Text> = ["", "am", " PM", " a.m.", " P.M."]
+const zones: List<Text> = ["", "Z", " utc", " EST", " AEDT", "+01:00", " -0800 PST", " GMT+1"]
+
+test "a weekday or a time doesn't change whether something is a date" (seed: Int) {
+  var rng = random.new(seed)
+  [weekday, joint, clock, half, zone] = [weekday_forms, time_joints, clocks, day_halves, zones].map(
+    forms => forms[rng.below(forms.size)]
+  ) else panic("there are five lists")
+
+  date = each("2024-02-29", "5 August 2024", "Oct 5, 2024", "1/5/24", "20240105", "2023-02-29", "5")
+  expect is_date("{weekday}{date}") == is_date(date)
+  expect is_date("{weekday}{date}{joint}{clock}{half}{zone}") == is_date(date)
 }
 
 test "a date with another part after it isn't one" (rest: Text) {
