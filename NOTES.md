@@ -37,6 +37,7 @@
   its month. Month names, booleans and plurals are English.
 - A number may have a currency sign, a percent sign or an exponent. An integer may have none of them.
 - A boolean is true, false, yes, no, their first letters, 1, 0 or x.
-- A date may have a time after it. A spreadsheet's serial day number isn't a date.
+- A date may have a weekday before it and a time after it. The time has a colon, and may have a zone
+  such as "+01:00" or "EST". A spreadsheet's serial day number isn't a date.
 - A phone number has 7 to 15 digits. A URL may leave out its scheme.
 - `one_of` ignores case and accents.

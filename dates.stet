@@ -2,17 +2,24 @@
 // it exists with the day and the month in either order.
 
 import time
+import unicode
 import ./numbers { is_digits }
 
 const separators = ascii_set(" -/.,")
-const clock_characters = ascii_set("0123456789:.+- ")
+const gaps = ascii_set(" ,")
+const clock_characters = ascii_set("0123456789:,+- ")
 const ordinal_endings: List<Text> = ["st", "nd", "rd", "th"]
-const time_endings: List<Text> = ["am", "pm", "z", "utc", "gmt"]
+const time_words: List<Text> = ["am", "pm", "z", "utc", "gmt"]
+const longest_zone = 5
 
-// A time of day may follow the date.
+const weekdays: List<Text> = [
+  "monday", "tuesday", "wednesday", "thursday", "friday", "saturday", "sunday",
+]
+
+// A weekday may come before the date, and a time of day after it.
 pub fn is_date(cell: Str) -> Bool {
-  lower = cell.lower_ascii()
-  date = without_time(lower) else return false
+  lower = (without_time(cell) else return false).lower_ascii()
+  date = without_weekday(lower.trim_suffix(" at")).trim_chars(gaps)
   if date.size == 8 and is_digits(date) {
     // Without this test, many serial numbers would pass for dates.
     is_recent = date[..2] is "19" | "20"
@@ -23,23 +30,37 @@ pub fn is_date(cell: Str) -> Bool {
   (a.size == 4 and exists(a, b, c)) or exists(c, b, a) or exists(c, a, b)
 }
 
+fn without_weekday(text: Str) -> Str {
+  (word, rest) = unicode.split_prefix_where(text, c => c is 'a'..='z')
+  is_weekday = word.size >= 3 and weekdays.any(name => name.starts_with(word))
+  if is_weekday { rest.trim_prefix(".") } else { text }
+}
+
 // Returns none if the text has a colon that isn't part of a time at its end.
 fn without_time(text: Str) -> Str? {
   colon = text.find(':') else return text
-  gap = try text.bytes[..colon].find_last_where(b => b == ' ' or b == 't')
+  gap = try text.bytes[..colon].find_last_where(b => b is ' ' | 't' | 'T')
   if is_time(text[gap + 1..]) { text[..gap] } else { none }
 }
 
 fn is_time(text: Str) -> Bool {
-  clock = time_endings.filter_map(ending => text.strip_suffix(ending)).first() else text
-  (hour, rest) = clock.cut(':')
-  minute = rest?.first_bytes(2) else return false
+  (hour, after_hour) = text.cut(':')
+  rest = after_hour else return false
+  minute = rest.first_bytes(2)
+  undotted = rest.trim_suffix("Z").replace(".", "")
+  words = undotted.split_in(clock_characters)
   hour.parse_digits(10) is some(h)
     and h < 24
     and minute.size == 2
     and minute.parse_digits(10) is some(m)
     and m < 60
-    and clock.bytes.all(b => clock_characters.has(b))
+    and words.all(word => word.is_empty() or is_time_word(word))
+}
+
+// There are too many zones to list, so their capitals are what tells them from a remark.
+fn is_time_word(word: Str) -> Bool {
+  time_words.any(known => word.equals_no_case_ascii(known))
+    or (word.size <= longest_zone and word.bytes.all(b => b is 'A'..='Z'))
 }
 
 fn exists(year: Str, month: Str, day: Str) -> Bool {

@@ -44,6 +44,11 @@ test "other things with digits" {
   expect not is_date(each("001/5/2024", "+1/5/2024", "1/5/+4", "1/5/024"))
 }
 
+test "other words don't pass for a weekday or a zone" {
+  expect not is_date("{each("Due", "Mo", "Fridays")} 5 Jan 2024")
+  expect not is_date("5 Jan 2024 9:30 {each("late", "Late", "CLOSED")}")
+}
+
 test "every date is recognized" (day: time.DayNumber) {
   date = time.Date.from_day_number(day)
   expect is_date("{date}") and is_date("{date.day}/{date.month}/{date.year.zero_pad(4)}")
