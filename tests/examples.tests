@@ -99,6 +99,13 @@ test "a date's weekday or time doesn't hand its field to another column" {
   expect settled(matching) == ["order_date=0"]
 }
 
+test "a web address without its scheme doesn't hand its field to another column" {
+  field = Field { name: "website", kind: :url }
+  cell = each("example.com?ref=1", "example.com:8080/shop")
+  matching = match_columns([field], ["Website", "Old website"], [[cell, "example.org"]])
+  expect settled(matching) == ["website=0"]
+}
+
 test "only required fields are missing" {
   matching = match_columns([email, last_name, first_name], ["Colour"], [["red"]])
   expect matching.missing == ["email", "first_name"] and matching.close_calls.is_empty()
