@@ -15,6 +15,12 @@ test "web addresses" {
   expect not fits(:url, each("https://example.com is down", "example.com/a b"))
 }
 
+test "a web address on a domain fits with or without its scheme" {
+  domain = each("example.com", "a-1.example.co.uk", "bu\u{308}cher.example", "उदाहरण.भारत")
+  rest = each("", ":8080") + each("", "/", "/a.b:c") + each("", "?to=a@b/c") + each("", "#top")
+  expect fits(:url, "{each("", "http://", "HTTPS://")}{domain}{rest}")
+}
+
 test "phone numbers" {
   expect fits(:phone, each("+1 (555) 010-0199", "555.010.0199", "020 7946 0958", "5550100"))
   expect not fits(:phone, each("12345", "2024-01-05", "12345.67", "-5550100", "INV-5550100"))
