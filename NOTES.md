@@ -39,5 +39,6 @@
 - A boolean is true, false, yes, no, their first letters, 1, 0 or x.
 - A date may have a weekday before it and a time after it. The time has a colon, and may have a zone
   such as "+01:00" or "EST". A spreadsheet's serial day number isn't a date.
-- A phone number has 7 to 15 digits. A URL may leave out its scheme.
+- A phone number has 7 to 15 digits. A URL is http or https, and may leave out its scheme before a
+  domain name.
 - `one_of` ignores case and accents.

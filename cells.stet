@@ -103,7 +103,9 @@ fn is_url(cell: Str) -> Bool {
     return not rest.is_empty()
   }
 
-  is_domain(lower.cut('/').0)
+  authority = unicode.split_prefix_where(lower, c => c is not '/' | '?' | '#').0
+  (domain, port_number) = authority.cut(':')
+  is_domain(domain) and port_number.map(digits => numbers.is_digits(digits)) != false
 }
 
 fn is_domain(text: Str) -> Bool {
@@ -112,8 +114,11 @@ fn is_domain(text: Str) -> Bool {
     and ending.chars.first() is some(first)
     and unicode.is_letter(first)
     and text.split('.').all(label => not label.is_empty())
-    and text.chars.all(c => c == '.' or c == '-' or unicode.is_letter(c) or c.is_digit())
+    and text.chars.all(c => c is '.' | '-' or unicode.is_letter(c) or c.is_digit() or is_mark(c))
 }
+
+// Some scripts write their vowels with these.
+fn is_mark(c: Char) -> Bool { unicode.category(c) is :nonspacing_mark | :spacing_mark }
 
 // A whole number has 7 digits in a local call, and at most 15 by the international standard.
 fn is_phone(cell: Str) -> Bool {

@@ -13,6 +13,7 @@ test "web addresses" {
   expect fits(:url, each("https://example.com/a?b", "HTTP://intranet", "www.example.com/shop"))
   expect not fits(:url, each("https://", "ann@example.com", "3.50", "see example.com", "a..com"))
   expect not fits(:url, each("https://example.com is down", "example.com/a b"))
+  expect not fits(:url, each("example.com:", "example.com:shop", "a.b:1@example.com", "?a.com"))
 }
 
 test "a web address on a domain fits with or without its scheme" {
