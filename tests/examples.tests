@@ -1,7 +1,7 @@
 // Tables as customers send them, matched through the public interface.
 
 import columnmatch {
-  Candidate, CloseCall, Field, Match, Matching, Options, Pin, Problem, match_columns,
+  Candidate, CloseCall, Field, Kind, Match, Matching, Options, Pin, Problem, match_columns,
 }
 
 const email = Field { name: "email", kind: :email, is_required: true }
@@ -104,6 +104,17 @@ test "a web address without its scheme doesn't hand its field to another column"
   cell = each("example.com?ref=1", "example.com:8080/shop")
   matching = match_columns([field], ["Website", "Old website"], [[cell, "example.org"]])
   expect settled(matching) == ["website=0"]
+}
+
+test "characters that a person can't tell from plain ones don't hand a field to another column" {
+  (kind, cell, other) = each(
+    (Kind.phone, "\u{202a}+1 555 010 0199\u{202c}", "555 010 0100"),
+    (Kind.phone, "555\u{2011}010\u{2011}0199", "555 010 0100"),
+    (Kind.date, "1/5/2024, 9:30:00\u{202f}AM", "2023-12-01"),
+  )
+
+  matching = match_columns([Field { name: "call", kind }], ["Call", "Last call"], [[cell, other]])
+  expect settled(matching) == ["call=0"]
 }
 
 test "only required fields are missing" {
