@@ -77,6 +77,30 @@ test "each type gets its own points when every cell fits" {
   expect points(kind, [cell]) == expected and points(kind, ["?"]) == 0
 }
 
+fn points_for(kind: Kind, cell: Text) -> Int { points(kind, samples([[cell]], 0)) }
+
+test "a cell scores the same with other spaces, other dashes or invisible marks" {
+  (kind, cell) = each(
+    (Kind.integer, "-1 234"),
+    (Kind.number, "1 234,5e-3"),
+    (Kind.boolean, "yes"),
+    (Kind.date, "05-Jan-24 9:30 AM"),
+    (Kind.email, "ann@my-shop.example"),
+    (Kind.phone, "+1 555 010-0199"),
+    (Kind.url, "my-shop.example"),
+    (Kind.one_of(["Part-time job"]), "part-time job"),
+    (Kind.one_of(["Part\u{2011}time\u{a0}job\u{200b}"]), "part-time job"),
+    (Kind.date, "-"),
+    (Kind.date, " "),
+  )
+
+  space = each(" ", "\u{a0}", "\u{202f}")
+  dash = each("-", "\u{2011}", "–", "−")
+  mark = each("", "\u{200b}", "\u{202c}", "\u{feff}")
+  typeset = "{mark}{space}{cell.replace(" ", space).replace("-", dash)}{mark}"
+  expect points_for(kind, typeset) == points_for(kind, cell) >= no_evidence
+}
+
 test "the order of the cells doesn't matter" (kind: Kind, cells: List<Text>) {
   sampled = cells.map(cell => cell[..])
   expect points(kind, sampled) == points(kind, sampled.reversed())
