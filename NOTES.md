@@ -28,7 +28,8 @@
 - A pinned match is kept however badly it scores. A required field that's skipped is missing.
 - The headings say how many columns there are. A short row's absent cells are blank, and a long row's
   extra cells are ignored. A table with no heading row is passed with blank headings.
-- A cell is trimmed. "-", "N/A", "#N/A" and "null", in any case, count as blank.
+- A cell is trimmed. Its invisible characters are ignored, and so is the kind of each space or dash.
+  "-", "N/A", "#N/A" and "null", in any case, count as blank.
 - In headings, "#", "no", "nr" and "num" mean "number", "%" and "pct" mean "percent", and "&" means
   "and". Currency signs, "+", "<" and ">" count as words.
 - A typo is one edit inside a word of five letters or more. Numbers in headings match exactly or not

@@ -27,11 +27,34 @@ table full_fit(kind: Kind) -> Points {
 const placeholders: List<Text> = ["", "-", "n/a", "#n/a", "null"]
 const booleans: List<Text> = ["true", "false", "yes", "no", "t", "f", "y", "n", "1", "0", "x"]
 
-// Returns a column's cells that hold something, trimmed. A row may be too short to have one.
-pub fn samples(rows: [List<Text>], column: Size) -> List<Str> {
-  rows
-    .filter_map(row => unicode.trim(try row.get(column)))
-    .filter(cell => not is_among(cell, placeholders))
+// Returns a column's cells that hold something, made plain. A row may be too short to have one.
+pub fn samples(rows: [List<Text>], column: Size) -> List<Text> {
+  rows.filter_map(row => sample_of(try row.get(column)))
+}
+
+fn sample_of(cell: Str) -> Text? {
+  sample = plain(cell)
+  if is_among(sample, placeholders) { none } else { sample }
+}
+
+// Returns the cell trimmed, with ordinary spaces and dashes, and without what can't be seen.
+fn plain(cell: Str) -> Text {
+  if cell.is_ascii() { return unicode.trim(cell) }
+
+  var typed = ""
+  for c in cell.chars {
+    invariant typed.size + _rest.size <= cell.size
+
+    if unicode.category(c) is :space_separator {
+      typed.push(' ')
+    } else if c is '\u{2010}'..='\u{2015}' | '−' {
+      typed.push('-')
+    } else if not unicode.is_default_ignorable(c) {
+      typed.push_char(c)
+    }
+  }
+
+  unicode.trim(typed)
 }
 
 // A short row's absent cells are blank.
@@ -49,16 +72,12 @@ pub proof fn same_cells_give_same_samples(
   claim samples(rows, column) == samples(others, other_column)
 
   if rows.size > 0 {
-    same_cells_give_same_samples(
-      rows[..rows.size - 1],
-      column,
-      others[..rows.size - 1],
-      other_column,
-    )
+    last = rows.size - 1
+    same_cells_give_same_samples(rows[..last], column, others[..last], other_column)
   }
 }
 
-pub fn points(kind: Kind, cells: [Str]) -> Points {
+pub fn points(kind: Kind, cells: [Text]) -> Points {
   if kind is :text or cells.is_empty() { return no_evidence }
 
   // The points rise slowly up to a half, since a column that mostly doesn't fit is probably
@@ -68,7 +87,7 @@ pub fn points(kind: Kind, cells: [Str]) -> Points {
   half_fit + (full_fit(kind) - half_fit) * (percent - 50) / 50
 }
 
-fn count_fitting(kind: Kind, cells: [Str]) -> Size {
+fn count_fitting(kind: Kind, cells: [Text]) -> Size {
   match kind {
     :text => cells.size
     :integer => cells.count(cell => numbers.is_integer(cell))
@@ -79,7 +98,7 @@ fn count_fitting(kind: Kind, cells: [Str]) -> Size {
     :phone => cells.count(cell => is_phone(cell))
     :url => cells.count(cell => is_url(cell))
     :one_of(values) => {
-      keys = Set.of(values.map(value => text_search.fold(unicode.trim(value))))
+      keys = Set.of(values.map(value => text_search.fold(plain(value))))
       cells.count(cell => keys.has(text_search.fold(cell)))
     }
   }

@@ -102,6 +102,5 @@ test "a cell scores the same with other spaces, other dashes or invisible marks"
 }
 
 test "the order of the cells doesn't matter" (kind: Kind, cells: List<Text>) {
-  sampled = cells.map(cell => cell[..])
-  expect points(kind, sampled) == points(kind, sampled.reversed())
+  expect points(kind, cells) == points(kind, cells.reversed())
 }

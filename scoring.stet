@@ -19,7 +19,7 @@ pub data Field {
 pub type Score = Int where 0 <= it <= 100
 
 // What one pairing scores, given the cells of its column.
-pub spec fn pair_score(field: Field, heading: Text, samples: [Str]) -> Int {
+pub spec fn pair_score(field: Field, heading: Text, samples: [Text]) -> Int {
   best_wording(Phrase(heading), names_of(field)) + cells.points(field.kind, samples)
 }
 
