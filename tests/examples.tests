@@ -117,6 +117,12 @@ test "characters that a person can't tell from plain ones don't hand a field to 
   expect settled(matching) == ["call=0"]
 }
 
+test "a heading whose numbers have traded places isn't the field" {
+  field = Field { name: "child_2_phone_1", kind: :phone }
+  expect match_columns([field], ["Child 1 phone 2"], [["555 010 0199"]]).mapping.is_empty()
+  expect match_columns([Field { name: "row_2_col_1" }], ["Row 1 col 2"], []).mapping.is_empty()
+}
+
 test "only required fields are missing" {
   matching = match_columns([email, last_name, first_name], ["Colour"], [["red"]])
   expect matching.missing == ["email", "first_name"] and matching.close_calls.is_empty()
