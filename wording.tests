@@ -99,6 +99,14 @@ test "another number always counts as a disagreement" (a: u16, b: u16) {
   expect compare("Q{a}.{b}", "q{b}_{a}") == if a == b { 50 } else { 5 }
 }
 
+test "a number stays with the word before it, wherever the two move" {
+  (child, phone) = (each(1..=3), each(1..=3))
+  (ours, theirs) = (each("Child ", "Child #", "Children "), each("phone ", "phone no. ", "phones "))
+  heading = each("{ours}{child} {theirs}{phone}", "{theirs}{phone} of the {ours}{child}")
+  score = compare(heading, each("child_1_phone_2", "phone_2_child_1"))
+  expect (score < 10) == (child != 1 or phone != 2)
+}
+
 test "whole numbers can move about in a heading" {
   expect compare("Q1.2 Age", "age_q1_2") == 45
   expect compare("Q1 2024", "2024 Q1") == 45
