@@ -7,8 +7,8 @@
   pairing scores up to 100. The caller can change that.
 - **Can a column's cells make a confident match without help from its heading?** Taken as no, with
   the default options. A column of addresses headed "Referrer" is only suggested for `email`.
-- **Does the order of a heading's words ever matter?** Taken as no, apart from numbers in a row. So if
-  it's the only such column, "Row 1 col 2" is a confident match for `row_2_col_1`.
+- **Does the order of a heading's words ever matter?** Taken as no, apart from numbers. So if it's the
+  only such column, "EUR to USD" is a confident match for `usd_to_eur`.
 
 ## Rules that must always hold
 1. No column feeds two fields.
@@ -34,6 +34,8 @@
   "and". Currency signs, "+", "<" and ">" count as words.
 - A typo is one edit inside a word of five letters or more. Numbers in headings match exactly or not
   at all. Where both sides have numbers in a row, each such run is one number, so "Q1.2" isn't `q2_1`.
+- A word that's followed by a different number on each side is a disagreement, so "Row 1 col 2" isn't
+  `row_2_col_1`.
 - No locale is assumed. A point or a comma may be the decimal mark, and a day may come before or after
   its month. Month names, booleans and plurals are English.
 - A number may have a currency sign, a percent sign or an exponent. An integer may have none of them.

@@ -33,13 +33,18 @@ pub type Phrase {
 
   // The words with each run of numbers made into one, as in "Q1.2", or none if there's no run.
   dotted: List<Text>?,
+  numbered: List<Numbered>,
 }
+
+// A word and the number that follows it, as in "Row 1" or "Row #1".
+type Numbered { word: Text, number: Text }
 
 pub fn Phrase.new(text: Str) -> Phrase {
   all = words.split(text)
   kept = all.filter(word => not fillers.has(word))
   Phrase {
     dotted: with_runs_joined(kept),
+    numbered: numbered_words(kept),
     words: kept,
     spelling: run_together(all),
     initials: all.map(word => copy unicode.first_graphemes(word, 1)).join(""),
@@ -70,6 +75,18 @@ fn with_runs_joined(all: [Text]) -> List<Text>? {
   if joined.size < all.size { joined } else { none }
 }
 
+fn numbered_words(all: [Text]) -> List<Numbered> {
+  kept = all.filter(word => word != "number")
+  var numbered = List<Numbered>()
+  for at, word in kept {
+    if not is_number(word) and kept.get(at + 1) is some(number) and is_number(number) {
+      numbered.push(Numbered { word, number })
+    }
+  }
+
+  numbered
+}
+
 pub fn points(heading: Phrase, name: Phrase) -> Points {
   if heading.spelling.is_empty() or name.spelling.is_empty() { return 0 }
   if heading.spelling == name.spelling { return same_spelling }
@@ -77,12 +94,30 @@ pub fn points(heading: Phrase, name: Phrase) -> Points {
 
   // Words may come in any order, but "Q1.2" isn't "Q2.1". A run on just one side may be chance, as
   // in "Q1 2024" and "2024 Q1".
-  if heading.dotted is some(ours) and name.dotted is some(theirs) {
-    return word_points(compounded(ours, theirs), compounded(theirs, ours))
+  found = if heading.dotted is some(ours) and name.dotted is some(theirs) {
+    word_points(compounded(ours, theirs), compounded(theirs, ours))
+  } else {
+    word_points(compounded(heading.words, name.words), compounded(name.words, heading.words))
   }
 
-  word_points(compounded(heading.words, name.words), compounded(name.words, heading.words))
+  if found >= most_disagreement and is_renumbered(heading.numbered, name.numbered) {
+    return most_disagreement - 1
+  }
+
+  found
 }
+
+// Some word has a different number on each side, as in "Row 1 col 2" and "Row 2 col 1".
+fn is_renumbered(ours: [Numbered], theirs: [Numbered]) -> Bool {
+  only_theirs = without_shared(theirs, ours)
+  without_shared(ours, theirs).any(a => only_theirs.any(b => is_alike(a.word, b.word)))
+}
+
+fn without_shared(ours: [Numbered], theirs: [Numbered]) -> List<Numbered> {
+  ours.filter(a => not theirs.any(b => a.number == b.number and is_alike(a.word, b.word)))
+}
+
+fn is_alike(a: Str, b: Str) -> Bool { is_same_word(a, b) or is_similar_word(a, b) }
 
 fn word_points(take ours: List<Text>, take theirs: List<Text>) -> Points {
   word_count = ours.size + theirs.size

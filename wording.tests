@@ -110,6 +110,8 @@ test "a number stays with the word before it, wherever the two move" {
 test "whole numbers can move about in a heading" {
   expect compare("Q1.2 Age", "age_q1_2") == 45
   expect compare("Q1 2024", "2024 Q1") == 45
+  expect compare("Q1 2024 sales", "sales_2024_q1") == 45
+  expect compare("Sales Q1 and Q2", "q1_and_q2_sales") == 45
 }
 
 test "unrelated or blank headings score nothing" {
