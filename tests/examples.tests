@@ -123,6 +123,11 @@ test "a heading whose numbers have traded places isn't the field" {
   expect match_columns([Field { name: "row_2_col_1" }], ["Row 1 col 2"], []).mapping.is_empty()
 }
 
+test "a heading with the opposite comparison isn't the field" {
+  field = Field { name: "seniors", aliases: ["Age ≥ 65"], kind: :integer }
+  expect match_columns([field], ["Age ≤ 65"], [["120"]]).mapping.is_empty()
+}
+
 test "only required fields are missing" {
   matching = match_columns([email, last_name, first_name], ["Colour"], [["red"]])
   expect matching.missing == ["email", "first_name"] and matching.close_calls.is_empty()
