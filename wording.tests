@@ -114,6 +114,25 @@ test "whole numbers can move about in a heading" {
   expect compare("Sales Q1 and Q2", "q1_and_q2_sales") == 45
 }
 
+const comparisons: List<List<Text>> = [
+  ["<"],
+  [">"],
+  ["≤", "<=", "≦", "⩽"],
+  ["≥", ">=", "≧", "⩾"],
+  ["≠", "!=", "<>"],
+]
+
+test "two comparisons agree exactly if they mean the same" {
+  (ours, theirs) = (each(0..comparisons.size), each(0..comparisons.size))
+  for a in comparisons[ours] {
+    expect compare("Age {a} 65", "age_65") < 30
+    for b in comparisons[theirs] {
+      score = compare("Age {a} 65", "age{b}65")
+      expect if ours == theirs { score == 50 } else { score < 10 }
+    }
+  }
+}
+
 test "unrelated or blank headings score nothing" {
   (heading, name) =
     each(("City", "email"), ("Date", "data"), ("Idea", "id"), ("", "email"), ("", ""), ("--", "?"))
