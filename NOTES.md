@@ -31,7 +31,7 @@
 - A cell is trimmed. Its invisible characters are ignored, and so is the kind of each space or dash.
   "-", "N/A", "#N/A" and "null", in any case, count as blank.
 - In headings, "#", "no", "nr" and "num" mean "number", "%" and "pct" mean "percent", and "&" means
-  "and". Currency signs, "+", "<" and ">" count as words.
+  "and". Currency signs, "+", "<", ">", "≤", "≥" and "≠" count as words, and "<=" is "≤".
 - A typo is one edit inside a word of five letters or more. Numbers in headings match exactly or not
   at all. Where both sides have numbers in a row, each such run is one number, so "Q1.2" isn't `q2_1`.
 - A word that's followed by a different number on each side is a disagreement, so "Row 1 col 2" isn't

@@ -5,10 +5,22 @@ import unicode
 
 type Class = upper | lower | digit | mark | symbol | separator | invisible
 
+const sign_spellings: List<(Text, Text)> = [
+  ("<=", "≤"),
+  ("≦", "≤"),
+  ("⩽", "≤"),
+  (">=", "≥"),
+  ("≧", "≥"),
+  ("⩾", "≥"),
+  ("!=", "≠"),
+  ("<>", "≠"),
+]
+
 // Returns the words in lower case and without accents. A word ends at a space or punctuation, where
 // camelCase starts another, and where letters meet digits.
 pub fn split(text: Str) -> List<Text> {
-  chars = unicode.nfkc(text).char_list().filter(c => class_of(c) is not :invisible)
+  normal = with_single_signs(unicode.nfkc(text))
+  chars = normal.char_list().filter(c => class_of(c) is not :invisible)
   classes = chars.map(class_of)
 
   var words = List<Text>()
@@ -21,11 +33,18 @@ pub fn split(text: Str) -> List<Text> {
   words.map(word => spelled_out(text_search.fold(word))).filter(word => not word.is_empty())
 }
 
+// Writes each comparison in one way, and as one character.
+fn with_single_signs(text: Str) -> Text {
+  var written = copy text
+  for (spelling, sign) in sign_spellings { written = written.replace(spelling, sign) }
+  written
+}
+
 fn class_of(c: Char) -> Class {
   if unicode.is_default_ignorable(c) or c is '\'' | '’' { return :invisible }
 
   // These symbols and the currencies tell columns apart, as in "Discount %" and "Discount $".
-  if c is '%' | '#' | '&' | '+' | '<' | '>' { return :symbol }
+  if c is '%' | '#' | '&' | '+' | '<' | '>' | '≤' | '≥' | '≠' { return :symbol }
   match unicode.category(c) {
     :uppercase_letter | :titlecase_letter => :upper
     :lowercase_letter | :modifier_letter | :other_letter => :lower
