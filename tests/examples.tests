@@ -128,6 +128,11 @@ test "a heading with the opposite comparison isn't the field" {
   expect match_columns([field], ["Age ≤ 65"], [["120"]]).mapping.is_empty()
 }
 
+test "an apostrophe keeps two numbers apart" {
+  fields = [Field { name: "q1_24" }, Field { name: "q124" }]
+  expect settled(match_columns(fields, ["Q1'24"], [])) == ["q1_24=0"]
+}
+
 test "only required fields are missing" {
   matching = match_columns([email, last_name, first_name], ["Colour"], [["red"]])
   expect matching.missing == ["email", "first_name"] and matching.close_calls.is_empty()
