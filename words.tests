@@ -31,6 +31,15 @@ test "a symbol that means something is a word" {
   expect split("Price (€)") == ["price", "€"]
 }
 
+test "a number ends at anything visible that isn't a digit" {
+  for code in 0..0x2_0000 {
+    c = Char.of(u32(code)) else continue
+    if unicode.is_digit(c) or unicode.is_default_ignorable(c) { continue }
+    found = split("1{c}2")
+    expect (c, found.first(), found.last()) == (c, some("1"), some("2"))
+  }
+}
+
 test "punctuation alone has no words" { expect split(each("", "  ", "--", "?")).is_empty() }
 
 test "no word is blank" (text: Text) { expect split(text).all(word => not word.is_blank()) }
