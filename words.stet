@@ -19,7 +19,7 @@ const sign_spellings: List<(Text, Text)> = [
 // Returns the words in lower case and without accents. A word ends at a space or punctuation, where
 // camelCase starts another, and where letters meet digits.
 pub fn split(text: Str) -> List<Text> {
-  normal = with_single_signs(unicode.nfkc(text))
+  normal = with_single_signs(unicode.nfkc(with_numbers_apart(text)))
   chars = normal.char_list().filter(c => class_of(c) is not :invisible)
   classes = chars.map(class_of)
 
@@ -31,6 +31,20 @@ pub fn split(text: Str) -> List<Text> {
   }
 
   words.map(word => spelled_out(text_search.fold(word))).filter(word => not word.is_empty())
+}
+
+// Puts a space at each end of a number. Otherwise "Q1'24" would become "Q124" as it lost its
+// apostrophe, and "10²" would become "102".
+fn with_numbers_apart(text: Str) -> Text {
+  var spaced = "", is_in_number = false
+  for c in text.chars {
+    if unicode.is_default_ignorable(c) { continue }
+    if unicode.is_digit(c) != is_in_number { spaced.push(' ') }
+    is_in_number = unicode.is_digit(c)
+    spaced.push_char(c)
+  }
+
+  spaced
 }
 
 // Writes each comparison in one way, and as one character.
