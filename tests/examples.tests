@@ -133,6 +133,11 @@ test "an apostrophe keeps two numbers apart" {
   expect settled(match_columns(fields, ["Q1'24"], [])) == ["q1_24=0"]
 }
 
+test "a name in capitals with no spaces is matched" {
+  (name, heading) = each(("order_no", "ORDERNO"), ("num_items", "NUMITEMS"), ("noshow", "No-show"))
+  expect match_columns([Field { name }], [heading], []).column_for(name) == 0
+}
+
 test "only required fields are missing" {
   matching = match_columns([email, last_name, first_name], ["Colour"], [["red"]])
   expect matching.missing == ["email", "first_name"] and matching.close_calls.is_empty()
