@@ -1,3 +1,5 @@
+import random
+
 fn compare(heading: Str, name: Str) -> Int { points(Phrase(heading), Phrase(name)) }
 
 test "the same letters score in full, however they're spaced" {
@@ -10,6 +12,30 @@ test "the same letters score in full, however they're spaced" {
   )
 
   expect compare(heading, name) == 50
+}
+
+const vocabulary: List<Text> = [
+  "Order", "No", "Nr", "Num", "Pct", "Of", "The", "Ids", "Été", "A", "7",
+]
+
+const joints: List<Text> = ["", " ", "_", "-", ". ", "'"]
+
+// Two numbers always have something between them, or they'd be another number.
+fn styled(edit rng: random.Rng, parts: [Text]) -> Text {
+  var text = ""
+  for part in parts {
+    joint = joints[rng.below(joints.size)]
+    text.add(if joint.is_empty() and part == "7" { " " } else { joint })
+    text.add([part, unicode.upper(part), unicode.lower(part)][rng.below(3)])
+  }
+
+  text
+}
+
+test "any words score in full against themselves in another case and spacing" (seed: Int) {
+  var rng = random.new(seed)
+  parts = List.filled_by(rng.between(1, 4), _ => vocabulary[rng.below(vocabulary.size)])
+  expect compare(styled(edit rng, parts), styled(edit rng, parts)) == 50
 }
 
 test "word order, plurals and filler words cost little" {
