@@ -29,6 +29,9 @@ const fillers: List<Text> = ["of", "the"]
 pub type Phrase {
   words: List<Text>,
   spelling: Text,
+
+  // The spelling with nothing spelled out, since "ORDERNO" doesn't show that "no" is a word.
+  typed_spelling: Text,
   initials: Text,
 
   // The words with each run of numbers made into one, as in "Q1.2", or none if there's no run.
@@ -40,13 +43,15 @@ pub type Phrase {
 type Numbered { word: Text, number: Text }
 
 pub fn Phrase.new(text: Str) -> Phrase {
-  all = words.split(text)
+  typed = words.split(text)
+  all = typed.map(word => words.spelled_out(word))
   kept = all.filter(word => not fillers.has(word))
   Phrase {
     dotted: with_runs_joined(kept),
     numbered: numbered_words(kept),
     words: kept,
     spelling: run_together(all),
+    typed_spelling: run_together(typed),
     initials: all.map(word => copy unicode.first_graphemes(word, 1)).join(""),
   }
 }
@@ -90,6 +95,7 @@ fn numbered_words(all: [Text]) -> List<Numbered> {
 pub fn points(heading: Phrase, name: Phrase) -> Points {
   if heading.spelling.is_empty() or name.spelling.is_empty() { return 0 }
   if heading.spelling == name.spelling { return same_spelling }
+  if heading.typed_spelling == name.typed_spelling { return same_spelling }
   if is_acronym(heading, name) or is_acronym(name, heading) { return similar_words }
 
   // Words may come in any order, but "Q1.2" isn't "Q2.1". A run on just one side may be chance, as

@@ -30,7 +30,7 @@ pub fn split(text: Str) -> List<Text> {
     words[words.size - 1].push_char(c)
   }
 
-  words.map(word => spelled_out(text_search.fold(word))).filter(word => not word.is_empty())
+  words.map(word => text_search.fold(word)).filter(word => not word.is_empty())
 }
 
 // Puts a space at each end of a number. Otherwise "Q1'24" would become "Q124" as it lost its
@@ -87,7 +87,7 @@ table is_boundary(previous: Class, current: Class, is_lower_next: Bool) -> Bool 
   _                     | _       | _    => false
 }
 
-table spelled_out(word: Str) -> Text {
+pub table spelled_out(word: Str) -> Text {
   "#" or "no" or "nr" or "num" => "number"
   "%" or "pct"                 => "percent"
   "&"                          => "and"

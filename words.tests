@@ -22,11 +22,13 @@ test "other scripts keep their words" {
   expect split("メール").size == 1  // Its long vowel mark looks like a dash.
 }
 
+fn in_full(text: Str) -> List<Text> { split(text).map(word => spelled_out(word)) }
+
 test "a symbol that means something is a word" {
-  expect split(each("Order #", "Order No.", "order_nr")) == ["order", "number"]
-  expect split("Order num") == ["order", "number"]
-  expect split(each("Discount%", "discount_pct")) == ["discount", "percent"]
-  expect split("R&D") == ["r", "and", "d"]
+  expect in_full(each("Order #", "Order No.", "order_nr")) == ["order", "number"]
+  expect in_full("Order num") == ["order", "number"]
+  expect in_full(each("Discount%", "discount_pct")) == ["discount", "percent"]
+  expect in_full("R&D") == ["r", "and", "d"]
   expect split("<18 >65 65+") == ["<", "18", ">", "65", "65", "+"]
   expect split("Price (€)") == ["price", "€"]
 }
