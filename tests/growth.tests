@@ -20,3 +20,31 @@ test "a wide sheet is matched to a long list of values" {
   headings = List.filled_by(16_384, at => if at == 7 { copy "SKU" } else { "" })
   expect match_columns([field], headings, [List.filled(16_384, copy "sku-5")]).mapping.size == 1
 }
+
+data Sizes { fields: Size = 2, aliases: Size = 2, columns: Size = 2, heading_words: Size = 2 }
+
+// Each name has to be compared with each heading. No other two sizes should multiply, so here all
+// the rest are large at once.
+test "only the names and the headings multiply the work" {
+  many = 100_000
+  sizes =
+    each(Sizes { fields: 20_000, aliases: 20_000 }, Sizes { columns: many, heading_words: many })
+
+  // The other fields tie for the dates, so none of them can be set aside.
+  var fields = List.filled_by(sizes.fields, at => Field { name: "date {at}", kind: :date })
+  fields[0] = Field {
+    name: "sku",
+    aliases: List.filled_by(sizes.aliases, at => "item {at}"),
+    kind: :one_of(List.filled_by(many, at => "SKU-{at}")),
+  }
+
+  var headings = List.filled(sizes.columns, copy "")
+  headings[0] = "SKU"
+  headings[1] = "note 1 ".repeat(sizes.heading_words / 2)
+
+  var rows: List<List<Text>> = List.filled(many, ["sku-5"])
+  rows[0] = ["1,".repeat(many)] + List.filled(sizes.columns - 1, copy "2024-01-05")
+
+  matching = match_columns(fields, headings, rows)
+  expect matching.mapping.keys() == ["sku"] and matching.close_calls.size == sizes.fields - 1
+}
