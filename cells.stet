@@ -77,18 +77,31 @@ pub proof fn same_cells_give_same_samples(
   }
 }
 
-pub fn points(kind: Kind, cells: [Text]) -> Points {
-  if kind is :text or cells.is_empty() { return no_evidence }
+// A type, prepared once so that it can judge many columns.
+pub type Judge {
+  kind: Kind,
+
+  // The values of a `one_of`, in the form that's compared.
+  keys: Set<Text>,
+}
+
+pub fn Judge.new(kind: Kind) -> Judge {
+  :one_of(values) = kind else return Judge { kind, keys: Set() }
+  Judge { kind, keys: Set.of(values.map(value => text_search.fold(plain(value)))) }
+}
+
+pub fn Judge.points(self, cells: [Text]) -> Points {
+  if @kind is :text or cells.is_empty() { return no_evidence }
 
   // The points rise slowly up to a half, since a column that mostly doesn't fit is probably
   // another.
-  percent = 100 * count_fitting(kind, cells) / cells.size
+  percent = 100 * @count_fitting(cells) / cells.size
   if percent <= 50 { return half_fit * percent / 50 }
-  half_fit + (full_fit(kind) - half_fit) * (percent - 50) / 50
+  half_fit + (full_fit(@kind) - half_fit) * (percent - 50) / 50
 }
 
-fn count_fitting(kind: Kind, cells: [Text]) -> Size {
-  match kind {
+fn Judge.count_fitting(self, cells: [Text]) -> Size {
+  match @kind {
     :text => cells.size
     :integer => cells.count(cell => numbers.is_integer(cell))
     :number => cells.count(cell => numbers.is_number(cell))
@@ -97,10 +110,7 @@ fn count_fitting(kind: Kind, cells: [Text]) -> Size {
     :email => cells.count(cell => is_email(cell))
     :phone => cells.count(cell => is_phone(cell))
     :url => cells.count(cell => is_url(cell))
-    :one_of(values) => {
-      keys = Set.of(values.map(value => text_search.fold(plain(value))))
-      cells.count(cell => keys.has(text_search.fold(cell)))
-    }
+    :one_of(_) => cells.count(cell => @keys.has(text_search.fold(cell)))
   }
 }
 

@@ -1,4 +1,6 @@
-fn fits(kind: Kind, cell: Str) -> Bool { count_fitting(kind, [cell]) == 1 }
+fn fits(kind: Kind, cell: Str) -> Bool { Judge(kind).count_fitting([cell]) == 1 }
+
+fn points(kind: Kind, cells: [Text]) -> Points { Judge(kind).points(cells) }
 
 fn emails_among(fitting: Size, total: Size) -> Int {
   points(:email, List.filled_by(total, at => if at < fitting { "a@example.com" } else { "a" }))

@@ -4,7 +4,7 @@
 // Headings and cells come from strangers' files, and only this module and its imports read them.
 must not panic
 
-import ./cells { Kind }
+import ./cells { Judge, Kind }
 import ./wording { Phrase }
 
 // Something that the importing program expects. The name identifies it, and is compared with the
@@ -20,7 +20,7 @@ pub type Score = Int where 0 <= it <= 100
 
 // What one pairing scores, given the cells of its column.
 pub spec fn pair_score(field: Field, heading: Text, samples: [Text]) -> Int {
-  best_wording(Phrase(heading), names_of(field)) + cells.points(field.kind, samples)
+  best_wording(Phrase(heading), names_of(field)) + Judge(field.kind).points(samples)
 }
 
 // Returns a row for each field, and in it a score for each column.
@@ -41,14 +41,15 @@ pub fn score_table(fields: [Field], headings: [Text], rows: [List<Text>]) -> Lis
   for done, field in fields {
     invariant every kind, known in fits_by_kind {
       known.size == headings.size and every column in 0..headings.size {
-        known[column] == cells.points(kind, samples[column])
+        known[column] == Judge(kind).points(samples[column])
       }
     }
 
     invariant scores.size == done and every row in scores { row.size == headings.size }
 
     fits = fits_by_kind.get_or_insert_by(field.kind, () => {
-      samples.map(column => cells.points(field.kind, column))
+      judge = Judge(field.kind)
+      samples.map(column => judge.points(column))
     })
 
     names = names_of(field)
