@@ -27,12 +27,38 @@ table full_fit(kind: Kind) -> Points {
 const placeholders: List<Text> = ["", "-", "n/a", "#n/a", "null"]
 const booleans: List<Text> = ["true", "false", "yes", "no", "t", "f", "y", "n", "1", "0", "x"]
 
-// Returns a column's cells that hold something, made plain. A row may be too short to have one.
+// A column's cells that hold something, made plain. A row may be too short to have one. Only claims
+// use this, but it isn't a spec function, since they pass its answer to ordinary code.
 pub fn samples(rows: [List<Text>], column: Size) -> List<Text> {
   rows.filter_map(row => sample_of(try row.get(column)))
 }
 
+// Goes row by row, so that the cells that a short row lacks cost nothing.
+pub fn samples_by_column(rows: [List<Text>], column_count: Size) -> List<List<Text>> {
+  claim result.size == column_count
+  claim every column, found in result { found == samples(rows, column) }
+
+  var columns = List.filled(column_count, List<Text>())
+  for done, row in rows {
+    invariant columns.size == column_count
+    invariant every column, found in columns { found == samples(rows[..done], column) }
+
+    for at, cell in row.first_items(column_count) {
+      invariant columns.size == column_count
+      invariant every column, found in columns {
+        found == samples(rows[..if column < at { done + 1 } else { done }], column)
+      }
+
+      if sample_of(cell) is some(sample) { columns[at].push(sample) }
+    }
+  }
+
+  columns
+}
+
 fn sample_of(cell: Str) -> Text? {
+  claim if cell == "" { result is none }
+
   sample = plain(cell)
   if is_among(sample, placeholders) { none } else { sample }
 }

@@ -48,11 +48,11 @@ test "listed values, whatever their case and accents" {
 
 test "blank cells, placeholders and short rows give no samples" {
   rows: List<List<Text>> = [["a", " 1\u{a0}"], ["b", " "], ["c", "N/A"], ["d"], [], ["e", "2", "z"]]
-  expect samples(rows, 1) == ["1", "2"]
+  expect samples_by_column(rows, 2)[1] == ["1", "2"]
 }
 
 test "each placeholder is blank, in any case" {
-  expect samples([[each("-", "n/a", "#N/A", " NULL ")], ["none"]], 0) == ["none"]
+  expect samples_by_column([[each("-", "n/a", "#N/A", " NULL ")], ["none"]], 1)[0] == ["none"]
 }
 
 test "the points follow the share of cells that fit" {
@@ -79,7 +79,7 @@ test "each type gets its own points when every cell fits" {
   expect points(kind, [cell]) == expected and points(kind, ["?"]) == 0
 }
 
-fn points_for(kind: Kind, cell: Text) -> Int { points(kind, samples([[cell]], 0)) }
+fn points_for(kind: Kind, cell: Text) -> Int { points(kind, samples_by_column([[cell]], 1)[0]) }
 
 test "a cell scores the same with other spaces, other dashes or invisible marks" {
   (kind, cell) = each(

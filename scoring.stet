@@ -34,7 +34,7 @@ pub fn score_table(fields: [Field], headings: [Text], rows: [List<Text>]) -> Lis
   }
 
   phrases = headings.map(heading => Phrase(heading))
-  samples = List.filled_by(headings.size, column => cells.samples(rows, column))
+  samples = cells.samples_by_column(rows, headings.size)
 
   // Reading the cells is the slow part, so fields of one type share it.
   var fits_by_kind = Map<Kind, List<cells.Points>>(), scores = List<List<Score>>()
