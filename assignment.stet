@@ -71,23 +71,28 @@ pub spec fn total(gains: Gains, choices: [Choice]) -> Int {
 
 // Finds a best assignment, and for each field every choice whose shortfall is at most `margin`.
 //
-// The search itself isn't proved. Each field's prices are checked, and the claims follow from that.
+// The search itself isn't proved. The prices are checked, and the claims follow from that.
 pub fn solve(gains: Gains, margin: Size) -> Solution {
   claim is_solution(gains, margin, result)
 
   best = best_assignment(gains)
   if not check_assignment(gains, best) { solver_fault() }
-  moves = move_losses(gains, best)
+  holders = holders_in(best)
+  moves = move_losses(gains, best, holders)
   spec direct = moves
   losses = chain_losses(moves)
 
+  // All the empty fields see the same prices, so a large catalog costs little.
+  prices_by_node =
+    List.filled_by(holders.size + 1, node => prices_for(gains, best, holders, losses, node))
+
   var contenders = List<List<Contender>>()
   for field in 0..best.size {
-    prices = prices_for(field, best, losses, gains.column_count)
-    if not check_prices(gains, best, prices) { solver_fault() }
+    node = holders.find(field) else holders.size
+    prices = prices_by_node[node]
     found = contenders_at(gains, best, prices, field, margin)
     prove every each in found { is_reached(gains, best, field, each) } by {
-      contender_is_reached(gains, best, direct, losses, prices, field, each)
+      contender_is_reached(gains, best, holders, direct, losses, prices, field, node, each)
     }
 
     contenders.push(found)
@@ -170,12 +175,27 @@ fn best_assignment(gains: Gains) -> List<Choice> {
   })
 }
 
-// Returns a square table, with a row and a column for each field and a last one for the pool of
-// unused columns. Item [a][b] is what the total falls by if a gives up its column for b's. The pool
-// loses nothing by handing out a column or by getting one back.
-fn move_losses(gains: Gains, best: [Choice]) -> List<List<Loss>> {
-  proved require is_assignment(gains, best)
-  claim lists_moves(gains, best, result)
+// Returns the fields that have a column.
+fn holders_in(best: [Choice]) -> List<Size> {
+  claim are_holders(best, result)
+
+  var holders = List<Size>()
+  for field, choice in best {
+    invariant are_holders(best[..field], holders)
+
+    if choice is not none { holders.push(field) }
+  }
+
+  holders
+}
+
+// Returns a square table, with a row and a column for each holder and a last one for the pool of
+// unused columns and empty fields. Item [a][b] is what the total falls by if a gives up its column
+// for b's. The pool loses nothing by handing out a column, and gives one that it gets back to the
+// empty field that gains the most.
+fn move_losses(gains: Gains, best: [Choice], holders: [Size]) -> List<List<Loss>> {
+  proved require is_assignment(gains, best), are_holders(best, holders)
+  claim lists_moves(gains, best, holders, result)
 
   var is_unused = List.filled(gains.column_count, true)
   for at, choice in best {
@@ -185,9 +205,10 @@ fn move_losses(gains: Gains, best: [Choice]) -> List<List<Loss>> {
   }
 
   var losses = List<List<Loss>>()
-  for field, row in gains.rows {
-    invariant losses.size == field and every done in losses { done.size == best.size + 1 }
+  for node, field in holders {
+    invariant losses.size == node and every done in losses { done.size == holders.size + 1 }
 
+    row = gains.rows[field]
     var from_pool: Gain = 0
     for column, gain in row {
       invariant from_pool == gain_of(gains, field, best_unused(gains, best, field, column))
@@ -196,11 +217,27 @@ fn move_losses(gains: Gains, best: [Choice]) -> List<List<Loss>> {
     }
 
     held = value_of(row, best[field])
-    losses.push(best.map(choice => Loss(held - value_of(row, choice))) + [Loss(held - from_pool)])
+    to_holders = holders.map(other => Loss(held - value_of(row, best[other])))
+    losses.push(to_holders + [Loss(held - from_pool)])
   }
 
-  losses.push(List.filled(best.size + 1, Loss(0)))
+  losses.push(holders.map(other => Loss(-pool_gain(gains, best, best[other]))) + [Loss(0)])
   losses
+}
+
+// The most that an empty field would gain from this choice.
+fn pool_gain(gains: Gains, best: [Choice], choice: Choice) -> Gain {
+  proved require is_assignment(gains, best), is_choice(choice, gains.column_count)
+  claim result == gain_of(gains, keenest_empty(gains, best, choice, best.size), choice)
+
+  var most: Gain = 0
+  for field, row in gains.rows {
+    invariant most == gain_of(gains, keenest_empty(gains, best, choice, field), choice)
+
+    if best[field] is none { most = max(most, value_of(row, choice)) }
+  }
+
+  most
 }
 
 // Item [a][b] is the least that the total falls if a gives up its column and b's is there to be
@@ -239,24 +276,27 @@ fn chain_losses(take moves: List<List<Loss>>) -> List<List<Loss>> {
   losses
 }
 
-// Prices each column at what the other fields would lose in all if `field` had it, compared with
-// `field` staying empty. An unused column is free.
+// Prices each column at what the other fields would lose in all if a field at this node had it,
+// compared with that field staying empty. An unused column is free.
 fn prices_for(
-  field: Size,
+  gains: Gains,
   best: [Choice],
+  holders: [Size],
   losses: [List<Loss>],
-  column_count: Size,
+  node: Size,
 ) -> List<Price> {
-  proved require field < best.size and are_distinct_columns(best, column_count)
-  proved require is_square(losses, best.size + 1)
-  claim are_chain_prices(best, losses, field, result)
+  proved require is_assignment(gains, best), are_holders(best, holders)
+  proved require node <= holders.size and is_square(losses, holders.size + 1)
+  claim are_chain_prices(best, holders, losses, node, result)
+  claim is_equilibrium(gains, best, result)
 
-  pool = best.size
-  var prices = List.filled(column_count, Price(0))
-  for holder, choice in best {
-    if choice is some(column) { prices[column] = losses[holder][field] - losses[pool][field] }
+  pool = holders.size
+  var prices = List.filled(gains.column_count, Price(0))
+  for at, holder in holders {
+    if best[holder] is some(column) { prices[column] = losses[at][node] - losses[pool][node] }
   }
 
+  if not check_prices(gains, best, prices) { solver_fault() }
   prices
 }
 

@@ -34,4 +34,5 @@ fn main() {
   time_table(200, 300, 100)
   time_table(100, 16_384, 100)  // As wide as an Excel sheet can be.
   time_table(1_000, 1_000, 100)
+  time_table(10_000, 50, 100)
 }

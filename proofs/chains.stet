@@ -2,7 +2,8 @@
 // field takes the next one's column. Making those moves frees the column, and gives an assignment
 // that's behind by just the contender's shortfall.
 //
-// A node is a field, or the pool of unused columns, which comes after the last field.
+// A node is a place in the list of holders, which are the fields that have a column. The pool comes
+// after the last of them, and stands for the unused columns and the empty fields.
 
 part of assignment
 
@@ -10,9 +11,31 @@ spec fn is_square(rows: [List<Loss>], size: Int) -> Bool {
   rows.size == size and every row in rows { row.size == size }
 }
 
+spec fn are_holders(best: [Choice], holders: [Int]) -> Bool {
+  (every node, field in holders {
+    0 <= field < best.size
+      and best[field] is not none
+      and every earlier in 0..node { holders[earlier] != field }
+  }) and every field, choice in best { choice is none or holders.has(field) }
+}
+
+// The field is this node's holder, or else it's empty and the node is the pool.
+spec fn is_at(best: [Choice], holders: [Int], field: Int, node: Int) -> Bool {
+  0 <= field < best.size
+    and if 0 <= node < holders.size {
+      holders[node] == field
+    } else {
+      node == holders.size and best[field] is none
+    }
+}
+
 // The pool holds no one column.
-spec fn held_by(best: [Choice], node: Int) -> Choice {
-  if 0 <= node < best.size { best[node] } else { none }
+spec fn held_by(best: [Choice], holders: [Int], node: Int) -> Choice {
+  if 0 <= node < holders.size and 0 <= holders[node] < best.size {
+    best[holders[node]]
+  } else {
+    none
+  }
 }
 
 spec fn is_in_pool(gains: Gains, best: [Choice], choice: Choice) -> Bool {
@@ -31,18 +54,42 @@ spec fn best_unused(gains: Gains, best: [Choice], field: Int, count: Int) -> Cho
   if is_in_pool(gains, best, last) and is_better { last } else { earlier }
 }
 
+// The empty field that gains the most from a choice, among the first `count`, or -1 if none gains.
+spec fn keenest_empty(gains: Gains, best: [Choice], choice: Choice, count: Int) -> Int {
+  decreases count
+  claim result == -1 or (0 <= result < best.size and best[result] is none)
+
+  if count <= 0 { return -1 }
+  earlier = keenest_empty(gains, best, choice, count - 1)
+  last = count - 1
+  is_better = gain_of(gains, last, choice) > gain_of(gains, earlier, choice)
+  if last < best.size and best[last] is none and is_better { last } else { earlier }
+}
+
+// The field that moves when node a takes from node b, or -1 if none does.
+spec fn mover(gains: Gains, best: [Choice], holders: [Int], a: Int, b: Int) -> Int {
+  if 0 <= a < holders.size { return holders[a] }
+  keenest_empty(gains, best, held_by(best, holders, b), best.size)
+}
+
 // What node a takes from node b.
-spec fn taken(gains: Gains, best: [Choice], a: Int, b: Int) -> Choice {
-  if 0 <= b < best.size { best[b] } else { best_unused(gains, best, a, gains.column_count) }
+spec fn taken(gains: Gains, best: [Choice], holders: [Int], a: Int, b: Int) -> Choice {
+  if 0 <= a < holders.size and b == holders.size {
+    best_unused(gains, best, holders[a], gains.column_count)
+  } else {
+    held_by(best, holders, b)
+  }
 }
 
-spec fn move_loss(gains: Gains, best: [Choice], a: Int, b: Int) -> Int {
-  gain_of(gains, a, held_by(best, a)) - gain_of(gains, a, taken(gains, best, a, b))
+spec fn move_loss(gains: Gains, best: [Choice], holders: [Int], a: Int, b: Int) -> Int {
+  field = mover(gains, best, holders, a, b)
+  gain_of(gains, field, held_by(best, holders, a))
+    - gain_of(gains, field, taken(gains, best, holders, a, b))
 }
 
-spec fn lists_moves(gains: Gains, best: [Choice], moves: [List<Loss>]) -> Bool {
-  is_square(moves, best.size + 1) and every a in 0..=best.size {
-    every b in 0..=best.size { moves[a][b] == move_loss(gains, best, a, b) }
+spec fn lists_moves(gains: Gains, best: [Choice], holders: [Int], moves: [List<Loss>]) -> Bool {
+  is_square(moves, holders.size + 1) and every a in 0..=holders.size {
+    every b in 0..=holders.size { moves[a][b] == move_loss(gains, best, holders, a, b) }
   }
 }
 
@@ -66,11 +113,16 @@ spec fn lists_chains(moves: [List<Loss>], count: Int, losses: [List<Loss>]) -> B
   }
 }
 
-spec fn are_chain_prices(best: [Choice], losses: [List<Loss>], field: Int, prices: [Int]) -> Bool {
-  every holder, choice in best {
-    if choice is some(column) {
-      cost(prices, column) == item(losses, holder, field) - item(losses, best.size, field)
-    }
+spec fn are_chain_prices(
+  best: [Choice],
+  holders: [Int],
+  losses: [List<Loss>],
+  end: Int,
+  prices: [Int],
+) -> Bool {
+  every node in 0..holders.size {
+    cost(prices, held_by(best, holders, node))
+      == item(losses, node, end) - item(losses, holders.size, end)
   }
 }
 
@@ -118,6 +170,7 @@ spec fn cheapest_chain(moves: [List<Loss>], count: Int, a: Int, b: Int) -> [Int]
 proof fn detour_gains_nothing(
   gains: Gains,
   best: [Choice],
+  holders: [Int],
   moves: [List<Loss>],
   prices: [Int],
   chain: [Int],
@@ -125,14 +178,16 @@ proof fn detour_gains_nothing(
 ) {
   require is_assignment(gains, best),
     is_equilibrium(gains, best, prices),
-    lists_moves(gains, best, moves)
-  require 0 <= length < chain.size, every node in chain { 0 <= node <= best.size }
+    are_holders(best, holders),
+    lists_moves(gains, best, holders, moves)
+  require 0 <= length < chain.size, every node in chain { 0 <= node <= holders.size }
   decreases length
   claim chain_loss(moves, chain) - chain_loss(moves, chain[length..])
-    >= cost(prices, held_by(best, chain[0])) - cost(prices, held_by(best, chain[length]))
+    >= cost(prices, held_by(best, holders, chain[0]))
+      - cost(prices, held_by(best, holders, chain[length]))
 
   if length > 0 {
-    detour_gains_nothing(gains, best, moves, prices, chain[1..], length - 1)
+    detour_gains_nothing(gains, best, holders, moves, prices, chain[1..], length - 1)
   }
 }
 
@@ -147,10 +202,10 @@ proof fn one_choice_changes(gains: Gains, choices: [Choice], field: Int, choice:
 }
 
 // Whatever the node had is there to be taken.
-spec fn is_vacated(best: [Choice], choices: [Choice], node: Int) -> Bool {
+spec fn is_vacated(best: [Choice], holders: [Int], choices: [Choice], node: Int) -> Bool {
   every choice in choices {
     if choice is not none {
-      if node == best.size { best.has(choice) } else { choice != held_by(best, node) }
+      if node == holders.size { best.has(choice) } else { choice != held_by(best, holders, node) }
     }
   }
 }
@@ -159,20 +214,25 @@ spec fn is_vacated(best: [Choice], choices: [Choice], node: Int) -> Bool {
 spec fn after_chain(
   gains: Gains,
   best: [Choice],
+  holders: [Int],
   moves: [List<Loss>],
   prices: [Int],
   field: Int,
+  end: Int,
   chain: [Int],
 ) -> [Choice] {
   require is_assignment(gains, best),
     is_equilibrium(gains, best, prices),
-    lists_moves(gains, best, moves)
-  require 0 <= field < best.size, is_chain(chain, best.size, field)
+    are_holders(best, holders),
+    lists_moves(gains, best, holders, moves)
+  require is_at(best, holders, field, end), is_chain(chain, holders.size, end)
   decreases chain.size
   claim is_assignment(gains, result) and result[field] is none
-  claim every other in 0..best.size { chain.has(other) or result[other] == best[other] }
-  claim is_vacated(best, result, chain[0])
-  claim chain.has(best.size) or is_vacated(best, result, best.size)
+  claim every node, other in holders { chain.has(node) or result[other] == best[other] }
+  claim chain.has(holders.size)
+    or every other, choice in best { choice is not none or result[other] is none }
+  claim is_vacated(best, holders, result, chain[0])
+  claim chain.has(holders.size) or is_vacated(best, holders, result, holders.size)
   claim total(gains, best) - total(gains, result)
     <= gain_of(gains, field, best[field]) + chain_loss(moves, chain)
 
@@ -182,44 +242,61 @@ spec fn after_chain(
   }
 
   if chain[1..].find(chain[0]) is some(again) {
-    proof detour_gains_nothing(gains, best, moves, prices, chain, again + 1)
-    return after_chain(gains, best, moves, prices, field, chain[again + 1..])
+    proof detour_gains_nothing(gains, best, holders, moves, prices, chain, again + 1)
+    return after_chain(gains, best, holders, moves, prices, field, end, chain[again + 1..])
   }
 
-  rest = after_chain(gains, best, moves, prices, field, chain[1..])
-  if chain[0] == best.size { return rest }
-  choice = taken(gains, best, chain[0], chain[1])
-  prove rest[chain[0]] == best[chain[0]]
+  rest = after_chain(gains, best, holders, moves, prices, field, end, chain[1..])
+  moving = mover(gains, best, holders, chain[0], chain[1])
+  if moving == -1 { return rest }
+  choice = taken(gains, best, holders, chain[0], chain[1])
+  prove moving != field
+  prove rest[moving] == held_by(best, holders, chain[0])
   prove choice is none or not rest.has(choice)
-  proof one_choice_changes(gains, rest, chain[0], choice)
-  rest.with_item_at(chain[0], choice)
+  proof one_choice_changes(gains, rest, moving, choice)
+  rest.with_item_at(moving, choice)
 }
 
 proof fn contender_is_reached(
   gains: Gains,
   best: [Choice],
+  holders: [Int],
   moves: [List<Loss>],
   losses: [List<Loss>],
   prices: [Int],
   field: Int,
+  end: Int,
   contender: Contender,
 ) {
-  require is_assignment(gains, best), is_equilibrium(gains, best, prices), 0 <= field < best.size
-  require lists_moves(gains, best, moves), lists_chains(moves, moves.size, losses)
-  require are_chain_prices(best, losses, field, prices),
+  require is_assignment(gains, best),
+    is_equilibrium(gains, best, prices),
+    is_at(best, holders, field, end)
+  require are_holders(best, holders),
+    lists_moves(gains, best, holders, moves),
+    lists_chains(moves, moves.size, losses)
+  require are_chain_prices(best, holders, losses, end, prices),
     is_choice(contender.choice, gains.column_count)
   require contender.shortfall == net_gap(gains, best, prices, field, contender.choice)
   claim is_reached(gains, best, field, contender)
 
   choice = contender.choice
-  holder = if choice is none { best.size } else { best.find(choice) else best.size }
-  chain = cheapest_chain(moves, moves.size, holder, field)
-  vacated = after_chain(gains, best, moves, prices, field, chain)
+  holder = best.find(choice) else -1
+  start = if choice is none { holders.size } else { holders.find(holder) else holders.size }
+  prove if start < holders.size {
+    held_by(best, holders, start) == choice
+  } else {
+    is_in_pool(gains, best, choice)
+  }
+
+  chain = cheapest_chain(moves, moves.size, start, end)
+  vacated = after_chain(gains, best, holders, moves, prices, field, end, chain)
   rival = vacated.with_item_at(field, choice)
   one_choice_changes(gains, vacated, field, choice)
   rival_is_behind(gains, best, rival, prices, field)
 
   // The prices say that the rival is at least the shortfall behind, and the chain says at most.
-  prove item(losses, field, field) <= 0 and item(losses, best.size, field) <= 0
+  prove item(losses, end, end) <= 0
+  prove cost(prices, choice) == item(losses, start, end) - item(losses, holders.size, end)
+  prove cost(prices, best[field]) == item(losses, end, end) - item(losses, holders.size, end)
   prove total(gains, best) - total(gains, rival) == contender.shortfall
 }
