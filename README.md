@@ -81,13 +81,14 @@ assignment without it is more than 10 points behind. That includes leaving the f
 confident match scores over 60.
 
 Scores are a guess from spelling, and know nothing of meaning. If "Manager email" is a table's only
-column of addresses, it's a confident match for `email`. Use aliases for synonyms and other languages,
-and show people the mapping before you import. Fitting a type isn't validation either, so parse the
-cells yourself.
+column of addresses, it's a confident match for `email`. That holds even beside a column headed "Email"
+whose cells are in a form that isn't recognized. Use aliases for synonyms and other languages, and show
+people the mapping before you import. Fitting a type isn't validation either, so parse the cells
+yourself.
 
 On one core, 30 fields, 50 columns and 100 rows take a few milliseconds. 1,000 fields and 1,000
-columns take about two seconds, as do 100 fields and 16,384 columns
-([bench/main.stet](bench/main.stet)).
+columns take about two seconds, as do 100 fields and 16,384 columns. 10,000 fields and 50 columns take
+about half a second ([bench/main.stet](bench/main.stet)).
 
 ## What's proved
 
@@ -134,3 +135,4 @@ A wrong answer would panic. That's the one `panic` that `stet add` reports.
 - That shuffling the fields, the rows or the pins changes no match.
 - That pinning a suggestion disturbs no other match.
 - The wording of each `Problem`.
+- That a call stays quick with thousands of fields, empty rows or `one_of` values.
