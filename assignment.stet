@@ -181,8 +181,6 @@ fn holders_in(best: [Choice]) -> List<Size> {
 
   var holders = List<Size>()
   for field, choice in best {
-    invariant are_holders(best[..field], holders)
-
     if choice is not none { holders.push(field) }
   }
 
@@ -232,8 +230,6 @@ fn pool_gain(gains: Gains, best: [Choice], choice: Choice) -> Gain {
 
   var most: Gain = 0
   for field, row in gains.rows {
-    invariant most == gain_of(gains, keenest_empty(gains, best, choice, field), choice)
-
     if best[field] is none { most = max(most, value_of(row, choice)) }
   }
 

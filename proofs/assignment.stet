@@ -128,8 +128,7 @@ pub proof fn weak_choice_is_contested(gains: Gains, margin: Int, solution: Solut
   claim gain_of(gains, field, solution.best[field]) > margin
     or any each in solution.contenders[field] { each.choice is none }
 
-  one_choice_changes(gains, solution.best, field, none)
-
   // This rival is behind by just the field's gain.
+  one_choice_changes(gains, solution.best, field, none)
   prove is_assignment(gains, solution.best.with_item_at(field, none))
 }

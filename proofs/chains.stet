@@ -296,7 +296,5 @@ proof fn contender_is_reached(
 
   // The prices say that the rival is at least the shortfall behind, and the chain says at most.
   prove item(losses, end, end) <= 0
-  prove cost(prices, choice) == item(losses, start, end) - item(losses, holders.size, end)
-  prove cost(prices, best[field]) == item(losses, end, end) - item(losses, holders.size, end)
   prove total(gains, best) - total(gains, rival) == contender.shortfall
 }

@@ -202,18 +202,6 @@ proof fn plausible_choices_carry_over(
   }
 }
 
-proof fn wider_margin_admits_more(
-  contest: Contest,
-  narrow: Int,
-  wide: Int,
-  at: Int,
-  choice: Choice,
-) {
-  claim if narrow <= wide and contest.comes_within(narrow, at, choice) {
-    contest.comes_within(wide, at, choice)
-  }
-}
-
 proof fn offer_is_determined(
   contest: Contest,
   at: Int,
@@ -231,9 +219,6 @@ proof fn offer_is_determined(
   name = contest.fields[at].name
   if matching.close_calls.first_where(each => each.field == name) is some(call) {
     prove contest.is_in_doubt(at) and contest.has_candidates(at, call.candidates)
-    if call.candidates.first_where(each => each.column == column) is some(candidate) {
-      wider_margin_admits_more(contest, shortfall, candidate.shortfall - 1, at, column)
-    }
   }
 }
 
