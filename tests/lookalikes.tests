@@ -1,0 +1,81 @@
+// A column that's named for a field, beside one whose heading only looks like it.
+
+import columnmatch { Field, Match, Matching, match_columns }
+
+const order_date = Field { name: "order_date", kind: :date, is_required: true }
+const order_headings: List<Text> = ["Order date", "Previous order date"]
+const serial_rows: List<List<Text>> = [["46027", "2025-11-03"], ["46028", "2025-12-01"]]
+
+const email = Field { name: "email", kind: :email }
+
+// Expects the only field to be left open, with just these columns as its candidates.
+fn expect_open(matching: Matching, columns: [Int]) {
+  expect matching.mapping.is_empty() and matching.close_calls.size == 1
+  expect matching.close_calls[0].candidates.map(each => each.column).sorted() == columns
+}
+
+test "a date field is left open if its named column holds serial numbers" {
+  matching = if each(false, true) {
+    match_columns([order_date], order_headings.reversed(), serial_rows.map(row => row.reversed()))
+  } else {
+    match_columns([order_date], order_headings, serial_rows)
+  }
+
+  expect_open(matching, [0, 1])
+  expect matching.missing == ["order_date"]
+}
+
+test "a named column in a format that isn't recognized is offered beside the lookalike" {
+  (field, named, lookalike) = each(
+    (
+      Field { name: "phone", aliases: ["telephone"], kind: :phone },
+      ["Telephone", "555 0100 x12", "555 0101 x7"],
+      ["Emergency phone", "555 010 0199", "555 010 0198"],
+    ),
+    (
+      Field { name: "contract_date", kind: :date },
+      ["Date of contract", "46027", "46028"],
+      ["Contact date", "2026-01-05", "2026-01-06"],
+    ),
+    (
+      Field { name: "price", kind: :number },
+      ["Price", "USD 9.50", "USD 12.00"],
+      ["Prize", "100", "250"],
+    ),
+    (
+      email,
+      ["Email", "Ann <ann@example.com>", "Bo <bo@example.com>"],
+      ["Manager email", "cy@example.com", "di@example.com"],
+    ),
+  )
+
+  lines: List<List<Text>> = List.filled_by(3, at => [copy named[at], copy lookalike[at]])
+  expect_open(match_columns([field], lines[0], lines[1..]), [0, 1])
+}
+
+test "skipping the named column lets the lookalike be confident" {
+  matching = match_columns([order_date], order_headings, serial_rows, [:skip_column(0)])
+  expect matching.mapping.get("order_date") is some(Match { column: 1, is_pinned: false, .. })
+  expect matching.close_calls.is_empty()
+}
+
+test "pinning the named column settles the field" {
+  matching = match_columns([order_date], order_headings, serial_rows, [:pair("order_date", 0)])
+  expect matching.mapping.get("order_date") is some(Match { column: 0, is_pinned: true, .. })
+  expect matching.close_calls.is_empty()
+}
+
+test "a named column of dates beats the lookalike" {
+  rows: List<List<Text>> = [["2026-01-05", "2025-11-03"], ["2026-01-06", "2025-12-01"]]
+  matching = match_columns([order_date], order_headings, rows)
+  expect matching.column_for("order_date") == 0 and matching.close_calls.is_empty()
+}
+
+test "a lookalike beats an unrelated heading" {
+  rows: List<List<Text>> = [["a@b.co", "c@d.co"], ["e@f.co", "g@h.co"]]
+  expect match_columns([email], ["Work email", "Referrer"], rows).column_for("email") == 0
+}
+
+test "a named column in which nothing fits is only a candidate" {
+  expect_open(match_columns([email], ["Email"], [["yes"], ["no"]]), [0])
+}
