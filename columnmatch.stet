@@ -196,6 +196,18 @@ pub fn match_columns(
     }
   }
 
+  // With the default margin or a wider one, a lookalike is never confident while a column that's
+  // named for its field is free.
+  claim if succeeds and options.margin >= Options {}.margin {
+    every field in fields {
+      if result.mapping.get(field.name) is some(found) and not found.is_pinned {
+        scoring.is_named(field, headings[found.column]) or every column, heading in headings {
+          not (scoring.is_named(field, heading) and is_free_for(field.name, column, pins, result))
+        }
+      }
+    }
+  }
+
   // Accepting every suggestion gives an assignment that keeps the pins, and that nothing beats.
   claim if succeeds {
     any best: List<Choice> {

@@ -149,6 +149,13 @@ pub spec fn feeds_each_column_once(mapping: Map<Text, Match>, column_count: Int)
   }
 }
 
+// The column isn't skipped, isn't in the mapping, and isn't the suggestion for another field.
+pub spec fn is_free_for(field: Text, column: Int, pins: [Pin], matching: Matching) -> Bool {
+  not pins.has(:skip_column(column))
+    and (every _, found in matching.mapping { found.column != column })
+    and every call in matching.close_calls { call.field == field or call.suggestion != column }
+}
+
 pub spec fn keeps(mapping: Map<Text, Match>, pin: Pin) -> Bool {
   match pin {
     :pair(name, column) =>

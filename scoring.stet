@@ -23,6 +23,11 @@ pub spec fn pair_score(field: Field, heading: Text, samples: [Text]) -> Int {
   best_wording(Phrase(heading), names_of(field)) + Judge(field.kind).points(samples)
 }
 
+// The heading is the field's name or an alias, or has the same words. Any other is a lookalike.
+pub spec fn is_named(field: Field, heading: Text) -> Bool {
+  best_wording(Phrase(heading), names_of(field)) >= wording.same_words
+}
+
 // Returns a row for each field, and in it a score for each column.
 pub fn score_table(fields: [Field], headings: [Text], rows: [List<Text>]) -> List<List<Score>> {
   claim result.size == fields.size and every row in result { row.size == headings.size }

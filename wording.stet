@@ -9,7 +9,7 @@ pub type Points = Int where 0 <= it <= 50
 // beats one that only resembles it. Extra words stay low enough that a column of numbers or
 // booleans can't make them confident, since "Tax amount" isn't the amount.
 const same_spelling = 50
-const same_words = 45
+pub const same_words = 45
 const similar_words = 32
 const least_extra_words = 17
 const most_extra_words = 30

@@ -1,6 +1,6 @@
 // A column that's named for a field, beside one whose heading only looks like it.
 
-import columnmatch { Field, Match, Matching, match_columns }
+import columnmatch { Field, Kind, Match, Matching, match_columns }
 
 const order_date = Field { name: "order_date", kind: :date, is_required: true }
 const order_headings: List<Text> = ["Order date", "Previous order date"]
@@ -78,4 +78,84 @@ test "a lookalike beats an unrelated heading" {
 
 test "a named column in which nothing fits is only a candidate" {
   expect_open(match_columns([email], ["Email"], [["yes"], ["no"]]), [0])
+}
+
+// Each type with a cell that fits it. Few columns would fit these by chance.
+const telling_kinds: List<(Kind, Text)> = [
+  (:date, "2026-01-05"),
+  (:email, "ann@example.com"),
+  (:phone, "555 010 0199"),
+  (:url, "example.com"),
+  (:one_of(["red"]), "red"),
+]
+
+const other_kinds: List<(Kind, Text)> = [
+  (:text, "Ann"),
+  (:integer, "12"),
+  (:number, "1.5"),
+  (:boolean, "yes"),
+]
+
+// These are for a field named "main_contact_detail", with the alias "reach".
+const named_headings: List<Text> = ["MAIN CONTACT DETAIL", "Details of the main contact", "Reach"]
+
+const lookalike_headings: List<Text> = [
+  "Main contract detail",
+  "MCD",
+  "Old main contact detail",
+  "Detail",
+  "Reach of our last big ad",
+]
+
+const row_count = 8
+
+// A heading over cells of which so many fit, or over blanks if that's none.
+data Column { heading: Text, fitting: Int? }
+
+fn columns_headed(headings: [Text]) -> List<Column> {
+  counts: List<Int?> = [none, 0, 1, 4, 5, 6, 7, row_count]
+  headings.flat_map(heading => counts.map(fitting => Column { heading, fitting }))
+}
+
+fn match_one(kind: Kind, cell: Text, columns: [Column]) -> Matching {
+  rows = List.filled_by(row_count, at => columns.map(column => match column.fitting {
+    some(count) => if at < count { copy cell } else { copy "?" }
+    none => copy ""
+  }))
+
+  field = Field { name: "main_contact_detail", aliases: ["reach"], kind }
+  match_columns([field], columns.map(column => column.heading), rows)
+}
+
+fn Matching.winner(self) -> Int? { @column_for("main_contact_detail") }
+
+test "whatever the type and the cells, a lookalike never beats the named column unasked" {
+  (kind, cell) = each(telling_kinds + other_kinds)
+  for named in columns_headed(named_headings) {
+    is_named_weak = match_one(kind, cell, [named]).winner() is none
+    for lookalike in columns_headed(lookalike_headings) {
+      matching = match_one(kind, cell, [named, lookalike])
+      expect matching.winner() != 1
+      if is_named_weak and match_one(kind, cell, [lookalike]).winner() == 0 {
+        expect_open(matching, [0, 1])
+      }
+    }
+  }
+}
+
+test "a named column whose cells all fit a telling type beats every lookalike" {
+  (kind, cell) = each(telling_kinds)
+  named = Column { heading: each(named_headings), fitting: row_count }
+  expect match_one(kind, cell, [named] + columns_headed(lookalike_headings)).winner() == 0
+}
+
+test "a named column is never confident if none of its cells fits" {
+  (kind, cell) = each((telling_kinds + other_kinds).filter(pair => pair.0 != :text))
+  expect_open(match_one(kind, cell, [Column { heading: each(named_headings), fitting: 0 }]), [0])
+}
+
+test "a lookalike whose cells all fit a telling type beats every unrelated heading" {
+  (kind, cell) = each(telling_kinds)
+  lookalike = Column { heading: each(lookalike_headings), fitting: row_count }
+  expect match_one(kind, cell, [lookalike] + columns_headed(["Referrer", ""])).winner() == 0
 }

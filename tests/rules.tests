@@ -223,6 +223,33 @@ test "accepting a suggestion never disturbs a settled match" (seed: Int) {
   expect upload.matched().close_calls.is_empty()
 }
 
+table is_named(field: Str, heading: Str) -> Bool {
+  "email"      | "Email" or "E-mails"   => true
+  "work_email" | "Work email"           => true
+  "first_name" | "First name" or "Name" => true
+  "last_name"  | "Surname"              => true
+  "quantity"   | "Quantity"             => true
+  "order_date" | "Order date"           => true
+  _            | _                      => false
+}
+
+test "a lookalike is only confident if each column that's named for its field is spoken for" (
+  seed: Int,
+) {
+  var rng = random.new(seed)
+  upload = Upload { ..random_upload(edit rng, 6, 12), options: Options {} }
+  matching = upload.matched()
+  for field, found in matching.mapping {
+    if found.is_pinned or is_named(field, upload.headings[found.column]) { continue }
+    for column, heading in upload.headings {
+      expect not is_named(field, heading)
+        or upload.pins.has(:skip_column(column))
+        or matching.mapping.any((_, other) => other.column == column)
+        or matching.close_calls.any(call => call.suggestion == column)
+    }
+  }
+}
+
 test "the random uploads have confident matches, close calls and pins together" {
   var rng = random.new(1)
   matchings = List.filled_by(200, _ => random_upload(edit rng, 4, 5).matched())
