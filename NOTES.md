@@ -1,26 +1,7 @@
 # Notes
 
 ## Open questions
-The first four are ways that a wrong column can be matched with no close call.
-- **May a lookalike beat the exact heading if that column's cells don't fit?** Taken as yes, since an
-  "Email" column of yes and no isn't the address. But no list of formats is complete. If "Order date"
-  holds serial day numbers, "Previous order date" gets `order_date`. The same goes for "Ann <a@b.co>"
-  as an email and "555 0100 x12" as a phone. The other way is to leave such a field open.
-- **May a heading that only resembles the name be confident?** Taken as yes, if its cells fit and it
-  has no rival. That matches "Work email" and "Qty". It also matches "Manager email" to `email`, "Date"
-  to `birth_date`, "Contact date" to `contract_date` and "Prize" to a number named `price`. The other
-  way is to leave them all open, at the cost of more questions.
-- **Does the order of a heading's words ever matter?** Taken as no, apart from numbers. So if it's the
-  only such column, "EUR to USD" is a confident match for `usd_to_eur`. The other way would leave "Date
-  of birth" open for `birth_date`.
-- **Is a dash in a heading ever a minus, or "no" ever a denial?** Taken as no, since "Address -1" and
-  "No. of items" are common. So "Day -1" matches `day_1`, and "No phone" a text named `phone_number`.
-- **Is a required field with a close call "still missing"?** Taken as yes. It has no column yet, and
-  a caller that only looks at `missing` mustn't start an import without it.
-- **How near is "nearly as well"?** Taken as 10 points of the assignment's total or fewer, where one
-  pairing scores up to 100. The caller can change that.
-- **Can a column's cells make a confident match without help from its heading?** Taken as no, with
-  the default options. A column of addresses headed "Referrer" is only suggested for `email`.
+None.
 
 ## Rules that must always hold
 1. No column feeds two fields.
@@ -31,8 +12,16 @@ The first four are ways that a wrong column can be matched with no close call.
 6. Every required field that has no column is reported as missing, and no other is.
 7. A refusal names a problem that the input has.
 8. Nothing in a heading or a cell makes the call panic or run forever.
+9. With the default options, a lookalike is never a confident match for a field while a column that's
+   named for that field is free. README.md defines those words.
 
 ## Other rules that a user would notice
+- A lone lookalike may be confident, even "Manager email" for `email`.
+- A dash in a heading is never a minus, and "no" is never a denial.
+- A required field with a close call is missing.
+- The margin is 10 by default.
+- Cells alone never make a confident match by default. Addresses headed "Referrer" are only suggested
+  for `email`.
 - When assignments tie exactly, which one supplies the suggestions may depend on the columns' order.
 - Of candidates with the same shortfall, the suggestion comes first, and then the higher score.
 - A close call has no suggestion if the best assignment leaves its field empty.

@@ -76,15 +76,32 @@ Each pairing of a field and a column scores up to 100, and a field that stays em
 | Half fit | 10 |
 | None fit | 0 |
 
+A column is *named* for a field if its heading is in the top two rows of the first table. With any
+lesser heading it's a *lookalike*. The points from the two tables are added, and then adjusted:
+
+| The pairing | Its score |
+|-|-|
+| A named column, for a date, an email, a phone, a URL or a list of values | At least 60 |
+| A named column, for an integer, a number or a boolean | At least 52 |
+| A lookalike | Points above 66 count a quarter, rounded up, so at most 70 |
+
 The package finds the assignment with the highest total around the pins. A match is confident if every
 assignment without it is more than 10 points behind. That includes leaving the field empty, so a
 confident match scores over 60.
 
-Scores are a guess from spelling, and know nothing of meaning. If "Manager email" is a table's only
-column of addresses, it's a confident match for `email`. That holds even beside a column headed "Email"
-whose cells are in a form that isn't recognized. Use aliases for synonyms and other languages, and show
-people the mapping before you import. Fitting a type isn't validation either, so parse the cells
-yourself.
+So with the default options, a lookalike is never more than 10 points ahead of a named column. If
+"Order date" holds serial day numbers and "Previous order date" holds dates, `order_date` is left open,
+with both as candidates. The suggestion may be the lookalike. A named column is never confident if it
+has cells and none of them fits.
+
+Scores are a guess from spelling, and know nothing of meaning. These are among their limits:
+- A lone lookalike may be confident. With no "Email" beside it, a column of addresses headed "Manager
+  email" is a confident match for `email`.
+- A dash is never a minus, and "no" is never a denial. So "Day -1" matches `day_1`, and "No phone" a
+  text named `phone_number`.
+
+Use aliases for synonyms and other languages, and show people the mapping before you import. Fitting a
+type isn't validation either, so parse the cells yourself.
 
 On one core, 30 fields, 50 columns and 100 rows take a few milliseconds. 1,000 fields and 1,000
 columns take about two seconds, as do 100 fields and 16,384 columns. 10,000 fields and 50 columns take
@@ -104,6 +121,9 @@ These hold for every input, whenever the call returns a matching:
   the columns that they give it, each with its exact shortfall, least first.
 - The mapping and the suggestions together are a best assignment.
 - A match that isn't pinned scores more than `empty_score` plus `margin`.
+- With a margin of 10 or more, a lookalike is never a confident match for a field while a column that's
+  named for it is *free*: not skipped, not in the mapping, and not another field's suggestion. Which
+  headings count as named is only tested.
 - `missing` names the required fields that aren't in the mapping, and no others.
 - A match's or a candidate's `score` is that pairing's, and depends only on the field, the heading
   and that column's cells.
@@ -117,8 +137,9 @@ It's also proved that:
 - The call ends, and can panic only if the search fails its check. Scoring a heading or a cell can't
   panic at all.
 
-The proofs take the scores as they are, and don't say that a score is sensible. They put no limit on
-time or memory, so limit the size of an upload yourself. They rely on the claims of Stet's libraries.
+Apart from the rule on lookalikes, the proofs take the scores as they are, and don't say that a score
+is sensible. They put no limit on time or memory, so limit the size of an upload yourself. They rely on
+the claims of Stet's libraries.
 
 ## What's checked at run time
 

@@ -18,7 +18,7 @@ const half_fit = 10
 
 // What it gets when all of them fit. That says more for a type that few columns would fit by
 // chance.
-table full_fit(kind: Kind) -> Points {
+pub table full_fit(kind: Kind) -> Points {
   :text                           => no_evidence
   :integer or :number or :boolean => 30
   :date or :email or :phone or :url or :one_of(_) => 50
@@ -117,6 +117,8 @@ pub fn Judge.new(kind: Kind) -> Judge {
 }
 
 pub fn Judge.points(self, cells: [Text]) -> Points {
+  claim result <= full_fit(@kind)
+
   if @kind is :text or cells.is_empty() { return no_evidence }
 
   // The points rise slowly up to a half, since a column that mostly doesn't fit is probably

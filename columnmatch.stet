@@ -16,7 +16,8 @@ pub type Field = scoring.Field
 pub type Kind = cells.Kind
 pub type Pin = pinning.Pin
 
-// Up to 50 points for the heading's wording, and up to 50 for the share of cells that fit.
+// Up to 50 points for the heading's wording, and up to 50 for the share of cells that fit. The sum
+// is adjusted to keep a lookalike from getting far ahead of a column that's named for the field.
 pub type Score = scoring.Score
 
 // The gain of a pairing that a pin rules out. It loses more than the widest margin.
@@ -27,7 +28,7 @@ pub data Options {
   empty_score: Score = 50,
 
   // An assignment does nearly as well as the best if its total is at most this far behind.
-  margin: Score = 10,
+  margin: Score = scoring.default_margin,
 }
 
 // A column is always given by its position among the headings, from 0.
@@ -198,7 +199,7 @@ pub fn match_columns(
 
   // With the default margin or a wider one, a lookalike is never confident while a column that's
   // named for its field is free.
-  claim if succeeds and options.margin >= Options {}.margin {
+  claim if succeeds and options.margin >= scoring.default_margin {
     every field in fields {
       if result.mapping.get(field.name) is some(found) and not found.is_pinned {
         scoring.is_named(field, headings[found.column]) or every column, heading in headings {
@@ -228,6 +229,7 @@ pub fn match_columns(
   proof matches_are_strong(contest, gains, solution, matching)
   proof close_calls_are_real(contest, gains, solution, matching)
   proof suggestions_are_best(contest, gains, solution, matching)
+  proof free_columns_are_far_behind(contest, gains, solution, matching)
   matching
 }
 

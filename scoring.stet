@@ -18,9 +18,16 @@ pub data Field {
 
 pub type Score = Int where 0 <= it <= 100
 
+pub const default_margin = 10
+
+// A lookalike's points above this count a quarter, which brings the best down from 82 to 70. Any
+// more, and a named column in which nothing fits would have to be confident to keep up with it.
+const damped_above = 66
+
 // What one pairing scores, given the cells of its column.
 pub spec fn pair_score(field: Field, heading: Text, samples: [Text]) -> Int {
-  best_wording(Phrase(heading), names_of(field)) + Judge(field.kind).points(samples)
+  fit = Judge(field.kind).points(samples)
+  combined(field.kind, best_wording(Phrase(heading), names_of(field)), fit)
 }
 
 // The heading is the field's name or an alias, or has the same words. Any other is a lookalike.
@@ -35,6 +42,16 @@ pub fn score_table(fields: [Field], headings: [Text], rows: [List<Text>]) -> Lis
   claim every at, field in fields {
     every column, heading in headings {
       result[at][column] == pair_score(field, heading, cells.samples(rows, column))
+    }
+  }
+
+  claim every at, field in fields {
+    every column, heading in headings {
+      if is_named(field, heading) {
+        result[at][column] >= best_lookalike(field.kind) - default_margin
+      } else {
+        result[at][column] <= best_lookalike(field.kind)
+      }
     }
   }
 
@@ -58,10 +75,25 @@ pub fn score_table(fields: [Field], headings: [Text], rows: [List<Text>]) -> Lis
     })
 
     names = names_of(field)
-    scores.push(List.filled_by(headings.size, at => best_wording(phrases[at], names) + fits[at]))
+    scores.push(List.filled_by(headings.size, at => {
+      combined(field.kind, best_wording(phrases[at], names), fits[at])
+    }))
   }
 
   scores
+}
+
+// A named column's cells may be in a format that isn't recognized. So however badly they fit, it
+// stays within the default margin of the best lookalike that there could be.
+fn combined(kind: Kind, for_wording: wording.Points, for_cells: cells.Points) -> Score {
+  if for_wording < wording.same_words { return damped(for_wording + for_cells) }
+  max(for_wording + for_cells, best_lookalike(kind) - default_margin)
+}
+
+pub fn best_lookalike(kind: Kind) -> Score { damped(wording.similar_words + cells.full_fit(kind)) }
+
+fn damped(score: Score) -> Score {
+  if score <= damped_above { score } else { damped_above + (score - damped_above).ceil_div(4) }
 }
 
 fn names_of(field: Field) -> List<Phrase> {
@@ -69,6 +101,8 @@ fn names_of(field: Field) -> List<Phrase> {
 }
 
 fn best_wording(heading: Phrase, names: [Phrase]) -> wording.Points {
+  claim result >= wording.same_words or result <= wording.similar_words
+
   var best: wording.Points = 0
   for name in names { best = max(best, wording.points(heading, name)) }
   best

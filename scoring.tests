@@ -1,7 +1,18 @@
 test "a score adds the wording's points to the cells'" {
   fields = [Field { name: "email", kind: :email }, Field { name: "note" }]
   scores = score_table(fields, ["Email", "Referrer", "Note"], [["?", "ann@example.com", ""]])
-  expect scores == [[50, 50, 25], [25, 25, 75]]
+  expect scores == [[60, 50, 25], [25, 25, 75]]
+}
+
+test "a named column has a least score, which depends on the type" {
+  (kind, least) = each((Kind.date, 60), (Kind.one_of(["red"]), 60), (Kind.number, 52))
+  field = Field { name: "total", kind }
+  expect score_table([field], ["Total", "Totals"], [["?", "?"]]) == [[least, least]]
+}
+
+test "a lookalike's points above 66 count a quarter, rounded up" {
+  expect [11, 16, 17, 20, 21, 25, 29, 32].map(points => combined(:date, points, 50))
+    == [61, 66, 67, 67, 68, 69, 70, 70]
 }
 
 test "the closest alias counts" {

@@ -10,7 +10,7 @@ pub type Points = Int where 0 <= it <= 50
 // booleans can't make them confident, since "Tax amount" isn't the amount.
 const same_spelling = 50
 pub const same_words = 45
-const similar_words = 32
+pub const similar_words = 32
 const least_extra_words = 17
 const most_extra_words = 30
 const most_disagreement = 10
@@ -93,6 +93,8 @@ fn numbered_words(all: [Text]) -> List<Numbered> {
 }
 
 pub fn points(heading: Phrase, name: Phrase) -> Points {
+  claim result >= same_words or result <= similar_words
+
   if heading.spelling.is_empty() or name.spelling.is_empty() { return 0 }
   if heading.spelling == name.spelling { return same_spelling }
   if heading.typed_spelling == name.typed_spelling { return same_spelling }
@@ -126,6 +128,8 @@ fn without_shared(ours: [Numbered], theirs: [Numbered]) -> List<Numbered> {
 fn is_alike(a: Str, b: Str) -> Bool { is_same_word(a, b) or is_similar_word(a, b) }
 
 fn word_points(take ours: List<Text>, take theirs: List<Text>) -> Points {
+  claim result >= same_words or result <= similar_words
+
   word_count = ours.size + theirs.size
   same = remove_pairs(edit ours, edit theirs, is_same_word)
   similar = remove_pairs(edit ours, edit theirs, is_similar_word)
@@ -171,6 +175,10 @@ fn remove_pairs(
   edit theirs: List<Text>,
   matches: fn(Str, Str) -> Bool,
 ) -> Int {
+  claim result >= 0
+    and ours.size == old ours.size - result
+    and theirs.size == old theirs.size - result
+
   size_before = theirs.size
   for at in reverse 0..theirs.size {
     partner = ours.find_where(word => matches(word, theirs[at])) else continue

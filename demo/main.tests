@@ -7,7 +7,7 @@ test "the demo leaves the two addresses and the tier to a person" {
   expect stdout.out.utf8_lossy() == """
     At first:
       full_name <- Contact (score 75)
-      phone <- Tel. (score 82)
+      phone <- Tel. (score 70)
       birth_date <- Date of Birth (score 95)
       email <- Home E-mail or Work E-mail?
       plan <- Tier?
@@ -15,7 +15,7 @@ test "the demo leaves the two addresses and the tier to a person" {
     After a person has chosen:
       full_name <- Contact (score 75)
       email <- Work E-mail (pinned)
-      phone <- Tel. (score 82)
+      phone <- Tel. (score 70)
       plan <- Tier (pinned)
       birth_date <- Date of Birth (score 95)
 

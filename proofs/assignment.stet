@@ -132,3 +132,20 @@ pub proof fn weak_choice_is_contested(gains: Gains, margin: Int, solution: Solut
   one_choice_changes(gains, solution.best, field, none)
   prove is_assignment(gains, solution.best.with_item_at(field, none))
 }
+
+// So is trading the field's column for one that no field has.
+pub proof fn unused_column_is_a_rival(
+  gains: Gains,
+  margin: Int,
+  solution: Solution,
+  field: Int,
+  column: Int,
+) {
+  require is_solution(gains, margin, solution), 0 <= field < solution.best.size
+  require 0 <= column < gains.column_count, not solution.best.has(column)
+  claim gain_of(gains, field, solution.best[field]) - gain_of(gains, field, column) > margin
+    or any each in solution.contenders[field] { each.choice == column }
+
+  one_choice_changes(gains, solution.best, field, column)
+  prove is_assignment(gains, solution.best.with_item_at(field, column))
+}

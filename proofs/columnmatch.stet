@@ -443,6 +443,75 @@ proof fn matches_are_strong(
   }
 }
 
+// If the field has a confident match and the column is free, the match is more than the margin
+// ahead.
+spec fn Contest.outscores_if_free(self, matching: Matching, at: Int, column: Int) -> Bool {
+  require 0 <= at < @fields.size
+
+  if matching.mapping.get(@fields[at].name) is some(found)
+      and not found.is_pinned
+      and is_free_for(@fields[at].name, column, @pins, matching) {
+    @score(at, found.column) - @score(at, column) > @options.margin
+  }
+}
+
+// Otherwise the field could take the free column instead, and do nearly as well.
+proof fn free_column_is_far_behind(
+  contest: Contest,
+  gains: Gains,
+  solution: Solution,
+  matching: Matching,
+  at: Int,
+  column: Int,
+) {
+  require contest.is_solved(gains, solution), contest.is_reported(solution, matching)
+  require 0 <= at < contest.fields.size, 0 <= column < contest.column_count
+  claim contest.outscores_if_free(matching, at, column)
+
+  name = contest.fields[at].name
+  if matching.mapping.get(name) is some(found)
+      and not found.is_pinned
+      and is_free_for(name, column, contest.pins, matching) {
+    prove not contest.is_column_pinned(column) by {
+      mapping_is_agreed(contest, gains, solution, matching)
+    }
+
+    prove every call in matching.close_calls { call.field != name }
+    prove every other, choice in solution.best { choice != column } by {
+      if choice == column {
+        prove not contest.is_field_pinned(other)
+        prove is_left_open(
+          contest.fields[other].name,
+          contest.pins,
+          choice,
+          solution.contenders[other],
+        )
+        prove any call in matching.close_calls { call.field == contest.fields[other].name }
+      }
+    }
+
+    assignment.unused_column_is_a_rival(gains, contest.options.margin, solution, at, column)
+  }
+}
+
+proof fn free_columns_are_far_behind(
+  contest: Contest,
+  gains: Gains,
+  solution: Solution,
+  matching: Matching,
+) {
+  require contest.is_solved(gains, solution), contest.is_reported(solution, matching)
+  claim every at in 0..contest.fields.size {
+    every column in 0..contest.column_count { contest.outscores_if_free(matching, at, column) }
+  }
+
+  prove every at in 0..contest.fields.size {
+    every column in 0..contest.column_count { contest.outscores_if_free(matching, at, column) }
+  } by {
+    free_column_is_far_behind(contest, gains, solution, matching, at, column)
+  }
+}
+
 proof fn shortfall_is_exact(
   contest: Contest,
   gains: Gains,

@@ -25,7 +25,7 @@ test "names, aliases and abbreviations are matched, and other columns are left a
   )
 
   expect settled(matching) == ["email=3", "first_name=4", "last_name=1", "quantity=0"]
-  expect matching.mapping.get("email") == Match { column: 3, score: 75 }
+  expect matching.mapping.get("email") == Match { column: 3, score: 69 }
   expect matching.column_for("quantity") == 0
   expect matching.close_calls.is_empty() and matching.missing.is_empty()
 }
@@ -33,8 +33,8 @@ test "names, aliases and abbreviations are matched, and other columns are left a
 test "two columns that suit a field about equally are a close call" {
   matching = match_columns([email], ["Second work email", "Home email"], [["a@b.co", "c@d.co"]])
   candidates: List<Candidate> = [
-    Candidate { column: 1, score: 75, shortfall: 0 },
-    Candidate { column: 0, score: 73, shortfall: 2 },
+    Candidate { column: 1, score: 69, shortfall: 0 },
+    Candidate { column: 0, score: 68, shortfall: 1 },
   ]
 
   expect matching.close_calls == [CloseCall { field: "email", suggestion: 1, candidates }]
