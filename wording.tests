@@ -140,6 +140,68 @@ test "whole numbers can move about in a heading" {
   expect compare("Sales Q1 and Q2", "q1_and_q2_sales") == 45
 }
 
+// Each word, and then the other ways that a heading may write it.
+const rate_words: List<List<Text>> = [
+  ["case", "Cases"],
+  ["quantity", "Qty", "quantitiy"],
+  ["headcount", "head count"],
+  ["usd", "the USD"],
+  ["usdt"],
+]
+
+// Joins the words with the pivot among them, each at its own side.
+fn around(pivot: Str, parts: [Text], is_after: [Bool], order: [Int]) -> Text {
+  before = order.filter(at => not is_after[at]).map(at => parts[at])
+  after = order.filter(at => is_after[at]).map(at => parts[at])
+  "{before.join(" ")} {pivot} {after.join(" ")}"
+}
+
+test "words disagree exactly if one crosses \"to\" or \"per\" in each direction" (seed: Int) {
+  var rng = random.new(seed)
+  pivot = ["to", "per", "by"][rng.below(3)]
+  chosen = rng.sample(rate_words, rng.between(2, 5))
+  ours = chosen.map(_ => rng.chance(0.5))
+  theirs = chosen.map(_ => rng.chance(0.5))
+
+  var order = List.filled_by(chosen.size, at => Int(at))
+  name = around(pivot, chosen.map(forms => forms[0]), theirs, order)
+  rng.shuffle(edit order)
+  heading = around(pivot, chosen.map(forms => forms[rng.below(forms.size)]), ours, order)
+
+  have_traded =
+    order.any(at => ours[at] and not theirs[at]) and order.any(at => theirs[at] and not ours[at])
+
+  score = compare(heading, name)
+  expect if have_traded and pivot != "by" { score < 10 } else { score >= 32 }
+}
+
+test "an inverse disagrees despite extra or repeated words" {
+  (heading, name) = each(
+    ("Daily EUR to USD", "usd_to_eur"),
+    ("Net sales to gross sales", "gross_sales_to_net_sales"),
+    ("Unit cost, cases per unit", "unit_cost_units_per_case"),
+    ("Year to date, EUR to USD", "usd_to_eur"),
+    ("EUR to USD, year to date", "usd_to_eur_year_to_date"),
+    ("Cost per day, EUR to USD", "cost_per_day_usd_to_eur"),
+    ("5.1 to 1.5", "1_5_to_5_1"),
+  )
+
+  expect compare(heading, name) < 10 and compare(name, heading) < 10
+}
+
+test "a word that's on both sides hasn't traded, and nor has one with no shared pivot" {
+  (heading, name, expected) = each(
+    ("Door to door price", "price_door_to_door", 45),
+    ("Total net debts to total net assets", "total_net_debt_to_total_net_assets", 45),
+    ("Costs per unit per day", "cost_per_unit_per_day", 45),
+    ("To date, cost per mile", "cost_per_mile_to_date", 45),
+    ("EUR/USD", "usd_eur", 45),
+    ("EUR/USD", "usd_to_eur", 27),
+  )
+
+  expect compare(heading, name) == expected
+}
+
 const comparisons: List<List<Text>> = [
   ["<"],
   [">"],
