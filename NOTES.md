@@ -1,7 +1,9 @@
 # Notes
 
 ## Open questions
-None.
+- **Which "to" or "per" counts, if there are several?** Taken as any of them, since a missed match does
+  less harm than an inverse. So "Cost per day per unit" isn't matched to `cost_per_unit_per_day`, though
+  it means the same. An alias gets around that.
 
 ## Rules that must always hold
 1. No column feeds two fields.
@@ -38,6 +40,9 @@ None.
   at all. Where both sides have numbers in a row, each such run is one number, so "Q1.2" isn't `q2_1`.
 - A word that's followed by a different number on each side is a disagreement, so "Row 1 col 2" isn't
   `row_2_col_1`.
+- A word that trades sides of "to" or "per" may be a plural, a typo or an abbreviation, so "Qty per case"
+  isn't `cases_per_quantity`. A repeated word is paired in order, so "Door to door price" is
+  `price_door_to_door`.
 - No locale is assumed. A point or a comma may be the decimal mark, and a day may come before or after
   its month. Month names, booleans and plurals are English.
 - A number may have a currency sign, a percent sign or an exponent. An integer may have none of them.

@@ -25,6 +25,9 @@ const shortest_misspelled_word = 5
 
 const fillers: List<Text> = ["of", "the"]
 
+// Words that trade sides of one of these turn a rate into its inverse.
+const pivots: List<Text> = ["to", "per"]
+
 // A heading or a name, prepared once so that it can be compared many times.
 pub type Phrase {
   words: List<Text>,
@@ -100,19 +103,70 @@ pub fn points(heading: Phrase, name: Phrase) -> Points {
   if heading.typed_spelling == name.typed_spelling { return same_spelling }
   if is_acronym(heading, name) or is_acronym(name, heading) { return similar_words }
 
-  // Words may come in any order, but "Q1.2" isn't "Q2.1". A run on just one side may be chance, as
-  // in "Q1 2024" and "2024 Q1".
-  found = if heading.dotted is some(ours) and name.dotted is some(theirs) {
-    word_points(compounded(ours, theirs), compounded(theirs, ours))
-  } else {
-    word_points(compounded(heading.words, name.words), compounded(name.words, heading.words))
-  }
-
-  if found >= most_disagreement and is_renumbered(heading.numbered, name.numbered) {
+  found = word_points(compared_words(heading, name), compared_words(name, heading))
+  if found >= most_disagreement
+      and (is_renumbered(heading.numbered, name.numbered) or is_inverted(heading, name)) {
     return most_disagreement - 1
   }
 
   found
+}
+
+// Words may come in any order, but "Q1.2" isn't "Q2.1". A run on just one side may be chance, as in
+// "Q1 2024" and "2024 Q1".
+fn compared_words(phrase: Phrase, other: Phrase) -> List<Text> {
+  if phrase.dotted is some(ours) and other.dotted is some(theirs) {
+    compounded(ours, theirs)
+  } else {
+    compounded(phrase.words, other.words)
+  }
+}
+
+// A word's side is the number of pivots before it.
+type Sided { word: Text, side: Size }
+
+// The sides that one word has in the two phrases.
+type Move { from: Size, to: Size }
+
+// Two words have traded sides of a pivot, as in "EUR to USD" and "USD to EUR".
+fn is_inverted(heading: Phrase, name: Phrase) -> Bool {
+  pivots.any(pivot => {
+    if not (name.words.has(pivot) and heading.words.has(pivot)) { return false }
+    var ours = sided(compared_words(heading, name), pivot)
+    var theirs = sided(compared_words(name, heading), pivot)
+    same = pair_in_order(edit ours, edit theirs, is_same_word)
+    moves = same + pair_in_order(edit ours, edit theirs, is_similar_word)
+    moves.any(a => moves.any(b => a.from < b.from and a.to > b.to))
+  })
+}
+
+fn sided(all: [Text], pivot: Str) -> List<Sided> {
+  var found = List<Sided>(), side: Size = 0
+  for word in all {
+    if word == pivot { side += 1 } else { found.push(Sided { word, side }) }
+  }
+
+  found
+}
+
+// Pairs off words that match, and removes them from both lists. Going in order keeps a repeated
+// word from seeming to move, as in "door to door".
+fn pair_in_order(
+  edit ours: List<Sided>,
+  edit theirs: List<Sided>,
+  matches: fn(Str, Str) -> Bool,
+) -> List<Move> {
+  var moves = List<Move>(), unpaired = List<Sided>()
+  for other in theirs {
+    if ours.find_where(each => matches(each.word, other.word)) is some(partner) {
+      moves.push(Move { from: ours.remove(partner).side, to: other.side })
+    } else {
+      unpaired.push(other)
+    }
+  }
+
+  theirs = unpaired
+  moves
 }
 
 // Some word has a different number on each side, as in "Row 1 col 2" and "Row 2 col 1".

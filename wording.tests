@@ -183,6 +183,8 @@ test "an inverse disagrees despite extra or repeated words" {
     ("Year to date, EUR to USD", "usd_to_eur"),
     ("EUR to USD, year to date", "usd_to_eur_year_to_date"),
     ("Cost per day, EUR to USD", "cost_per_day_usd_to_eur"),
+    ("Cost per day per unit", "cost_per_unit_per_day"),
+    ("Qty per case", "cases_per_quantity"),
     ("5.1 to 1.5", "1_5_to_5_1"),
   )
 

@@ -21,6 +21,12 @@ test "a wide sheet is matched to a long list of values" {
   expect match_columns([field], headings, [List.filled(16_384, copy "sku-5")]).mapping.size == 1
 }
 
+test "a heading that's full of \"to\" is compared with a rate" {
+  headings: List<Text> = ["USD to EUR to ".repeat(25_000), "USD to EUR"]
+  matching = match_columns([Field { name: "usd_to_eur", kind: :number }], headings, [])
+  expect matching.column_for("usd_to_eur") == 1
+}
+
 data Sizes { fields: Size = 2, aliases: Size = 2, columns: Size = 2, heading_words: Size = 2 }
 
 // Each name has to be compared with each heading. No other two sizes should multiply, so here all
