@@ -45,6 +45,7 @@ pub fn score_table(fields: [Field], headings: [Text], rows: [List<Text>]) -> Lis
     }
   }
 
+  // No lookalike is more than the default margin ahead of a named column, whatever their cells.
   claim every at, field in fields {
     every column, heading in headings {
       if is_named(field, heading) {

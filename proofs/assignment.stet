@@ -130,10 +130,9 @@ pub proof fn weak_choice_is_contested(gains: Gains, margin: Int, solution: Solut
 
   // This rival is behind by just the field's gain.
   one_choice_changes(gains, solution.best, field, none)
-  prove is_assignment(gains, solution.best.with_item_at(field, none))
 }
 
-// So is trading the field's column for one that no field has.
+// Trading the field's column for one that no field has costs just the difference in their gains.
 pub proof fn unused_column_is_a_rival(
   gains: Gains,
   margin: Int,
@@ -147,5 +146,4 @@ pub proof fn unused_column_is_a_rival(
     or any each in solution.contenders[field] { each.choice == column }
 
   one_choice_changes(gains, solution.best, field, column)
-  prove is_assignment(gains, solution.best.with_item_at(field, column))
 }

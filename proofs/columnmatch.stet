@@ -476,7 +476,6 @@ proof fn free_column_is_far_behind(
       mapping_is_agreed(contest, gains, solution, matching)
     }
 
-    prove every call in matching.close_calls { call.field != name }
     prove every other, choice in solution.best { choice != column } by {
       if choice == column {
         prove not contest.is_field_pinned(other)
