@@ -68,8 +68,8 @@ Each pairing of a field and a column scores up to 100, and a field that stays em
 | Extra words on one side, as in "Work email" for `email` | 17 to 29 |
 | Some words disagree, as in "Ship date" for `order_date` | 0 to 9 |
 
-The words also disagree if the heading and the name both have "to", or both have "per", and two different
-words have traded sides of it. So "EUR to USD" isn't `usd_to_eur`, but "City (ship to)" is
+The words also disagree if the heading and the name both have "to", or both have "per", and two
+different words have traded sides of it. So "EUR to USD" isn't `usd_to_eur`, but "City (ship to)" is
 `ship_to_city`.
 
 | The column's cells, apart from blanks | Points |
@@ -103,7 +103,8 @@ Scores are a guess from spelling, and know nothing of meaning. These are among t
   email" is a confident match for `email`.
 - A dash is never a minus, and "no" is never a denial. So "Day -1" matches `day_1`, and "No phone" a
   text named `phone_number`.
-- Without "to" or "per", order goes unnoticed. "EUR/USD" is a confident match for `usd_eur`.
+- The order of words goes unnoticed in a heading such as "EUR/USD", which has no "to" or "per". It's a
+  confident match for `usd_eur`.
 
 Use aliases for synonyms and other languages, and show people the mapping before you import. Fitting a
 type isn't validation either, so parse the cells yourself.

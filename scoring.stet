@@ -20,8 +20,8 @@ pub type Score = Int where 0 <= it <= 100
 
 pub const default_margin = 10
 
-// A lookalike's points above this count a quarter, which brings the best down from 82 to 70. Any
-// more, and a named column in which nothing fits would have to be confident to keep up with it.
+// A lookalike's points above this count a quarter, which brings the best down from 82 to 70. To
+// keep up with more than 70, a named column in which nothing fits would need a confident score.
 const damped_above = 66
 
 // What one pairing scores, given the cells of its column.
