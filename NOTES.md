@@ -1,9 +1,8 @@
 # Notes
 
 ## Open questions
-- **Which "to" or "per" counts, if there are several?** Taken as any of them, since a missed match does
-  less harm than an inverse. So "Cost per day per unit" isn't matched to `cost_per_unit_per_day`, though
-  it means the same. An alias gets around that.
+- **Should a named column that's spoken for end a field's skip?** Taken as yes, as the ticket words it.
+  So a new "Phone" sets aside the skip of `phone` even if that column is pinned to another field.
 
 ## Rules that must always hold
 1. No column feeds two fields.
@@ -16,6 +15,12 @@
 8. Nothing in a heading or a cell makes the call panic or run forever.
 9. With the default options, a lookalike is never a confident match for a field while a column that's
    named for that field is free. README.md defines those words.
+10. Every remembered choice is either applied, just as the same pin on today's column would be, or
+    reported as set aside. None is dropped silently, overrides a pin, or makes a match fail. In the
+    rules above, an applied choice counts as a pin.
+11. Shuffling the columns doesn't change which remembered choices are applied.
+12. A memory that's saved as text and read back is the same memory, whatever its headings contain.
+13. A memory never holds a cell's contents, or two choices about one field or one heading.
 
 ## Other rules that a user would notice
 - A lone lookalike may be confident, even "Manager email" for `email`.
@@ -43,6 +48,8 @@
 - A word that trades sides of "to" or "per" may be a plural, a typo or an abbreviation, so "Qty per case"
   isn't `cases_per_quantity`. A repeated word is paired in order, so "Door to door price" is
   `price_door_to_door`.
+- If there are several "to"s or "per"s, any of them counts. So "Cost per day per unit" isn't
+  `cost_per_unit_per_day`.
 - No locale is assumed. A point or a comma may be the decimal mark, and a day may come before or after
   its month. Month names, booleans and plurals are English.
 - A number may have a currency sign, a percent sign or an exponent. An integer may have none of them.
@@ -52,3 +59,10 @@
 - A phone number has 7 to 15 digits. A URL is http or https, and may leave out its scheme before a
   domain name.
 - `one_of` ignores case and accents.
+- A memory lists the earlier choices that stay, and then the new ones in the order of their pins. A
+  choice has its heading as it was typed, and names its field exactly.
+- To a memory, "Straße" is "STRASSE", and an accented letter is the same whether it's typed as one
+  character or two. Accents, punctuation and the spaces inside a heading count.
+- A heading is blank if it has only spaces and invisible characters. "-" and "N/A" aren't blank headings.
+  Text with a choice about a blank heading isn't a memory.
+- If a field's kind changes, its column's cells are judged by the kind that it had at each time.
