@@ -116,16 +116,29 @@ pub fn Judge.new(kind: Kind) -> Judge {
   Judge { kind, keys: Set.of(values.map(value => text_search.fold(plain(value)))) }
 }
 
-pub fn Judge.points(self, cells: [Text]) -> Points {
-  claim result <= full_fit(@kind)
+// The points don't tell these apart, since one fitting cell among many earns none.
+pub type Fit = no_cells | none_fit | some_fit
 
-  if @kind is :text or cells.is_empty() { return no_evidence }
+pub data Verdict { points: Points, fit: Fit }
 
-  // The points rise slowly up to a half, since a column that mostly doesn't fit is probably
-  // another.
-  percent = 100 * @count_fitting(cells) / cells.size
+pub fn Judge.verdict(self, cells: [Text]) -> Verdict {
+  claim result.points <= full_fit(@kind)
+
+  if cells.is_empty() { return Verdict { points: no_evidence, fit: :no_cells } }
+  fitting = @count_fitting(cells)
+  Verdict {
+    points: points_for_share(@kind, 100 * fitting / cells.size),
+    fit: if fitting == 0 { :none_fit } else { :some_fit },
+  }
+}
+
+// The points rise slowly up to a half, since a column that mostly doesn't fit is probably another.
+fn points_for_share(kind: Kind, percent: Int) -> Points {
+  require 0 <= percent <= 100
+  claim result <= full_fit(kind)
+
   if percent <= 50 { return half_fit * percent / 50 }
-  half_fit + (full_fit(@kind) - half_fit) * (percent - 50) / 50
+  half_fit + (full_fit(kind) - half_fit) * (percent - 50) / 50
 }
 
 fn Judge.count_fitting(self, cells: [Text]) -> Size {

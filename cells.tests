@@ -1,6 +1,6 @@
 fn fits(kind: Kind, cell: Str) -> Bool { Judge(kind).count_fitting([cell]) == 1 }
 
-fn points(kind: Kind, cells: [Text]) -> Points { Judge(kind).points(cells) }
+fn points(kind: Kind, cells: [Text]) -> Points { Judge(kind).verdict(cells).points }
 
 fn emails_among(fitting: Size, total: Size) -> Int {
   points(:email, List.filled_by(total, at => if at < fitting { "a@example.com" } else { "a" }))
@@ -105,4 +105,12 @@ test "a cell scores the same with other spaces, other dashes or invisible marks"
 
 test "the order of the cells doesn't matter" (kind: Kind, cells: List<Text>) {
   expect points(kind, cells) == points(kind, cells.reversed())
+}
+
+test "one fitting cell is a fit, even if it earns no points" {
+  misfits = List.filled(200, copy "paid")
+  expect Judge(:number).verdict(misfits + ["1"]) == Verdict { points: 0, fit: :some_fit }
+  expect Judge(:number).verdict(misfits) == Verdict { points: 0, fit: :none_fit }
+  expect Judge(:text).verdict(misfits).fit == :some_fit
+  expect Judge(each(Kind.number, Kind.text)).verdict([]).fit == :no_cells
 }

@@ -96,7 +96,7 @@ pub fn match_columns(
   spec contest = Contest {
     fields,
     column_count: headings.size,
-    scores: scoring.score_table(fields, headings, rows),
+    scores: scoring.survey(fields, headings, rows).scores,
     pins,
     options,
   }
@@ -219,7 +219,7 @@ pub fn match_columns(
   check_size(fields.size, headings.size)
   check_names(fields)
   check_pins(pins, fields, headings.size)
-  scores = scoring.score_table(fields, headings, rows)
+  scores = scoring.survey(fields, headings, rows).scores
   gains = gains_around_pins(fields, headings.size, scores, pins, options.empty_score)
   solution = assignment.solve(gains, options.margin)
 

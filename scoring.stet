@@ -4,7 +4,7 @@
 // Headings and cells come from strangers' files, and only this module and its imports read them.
 must not panic
 
-import ./cells { Judge, Kind }
+import ./cells { Fit, Judge, Kind, Verdict }
 import ./wording { Phrase }
 
 // Something that the importing program expects. The name identifies it, and is compared with the
@@ -26,7 +26,7 @@ const damped_above = 66
 
 // What one pairing scores, given the cells of its column.
 pub spec fn pair_score(field: Field, heading: Text, samples: [Text]) -> Int {
-  fit = Judge(field.kind).points(samples)
+  fit = Judge(field.kind).verdict(samples).points
   combined(field.kind, best_wording(Phrase(heading), names_of(field)), fit)
 }
 
@@ -35,13 +35,18 @@ pub spec fn is_named(field: Field, heading: Text) -> Bool {
   best_wording(Phrase(heading), names_of(field)) >= wording.same_words
 }
 
-// Returns a row for each field, and in it a score for each column.
-pub fn score_table(fields: [Field], headings: [Text], rows: [List<Text>]) -> List<List<Score>> {
-  claim result.size == fields.size and every row in result { row.size == headings.size }
+// What comparing the fields with the columns found. Each list has an item for each field, and each
+// row an item for each column. A memory needs more than the scores, and comparing again to get it
+// would double the time that a match takes.
+pub data Survey { scores: List<List<Score>>, fits: List<List<Fit>>, has_named_column: List<Bool> }
+
+pub fn survey(fields: [Field], headings: [Text], rows: [List<Text>]) -> Survey {
+  claim result.scores.size == fields.size
+    and every row in result.scores { row.size == headings.size }
   claim terminates
   claim every at, field in fields {
     every column, heading in headings {
-      result[at][column] == pair_score(field, heading, cells.samples(rows, column))
+      result.scores[at][column] == pair_score(field, heading, cells.samples(rows, column))
     }
   }
 
@@ -49,9 +54,9 @@ pub fn score_table(fields: [Field], headings: [Text], rows: [List<Text>]) -> Lis
   claim every at, field in fields {
     every column, heading in headings {
       if is_named(field, heading) {
-        result[at][column] >= best_lookalike(field.kind) - default_margin
+        result.scores[at][column] >= best_lookalike(field.kind) - default_margin
       } else {
-        result[at][column] <= best_lookalike(field.kind)
+        result.scores[at][column] <= best_lookalike(field.kind)
       }
     }
   }
@@ -60,28 +65,33 @@ pub fn score_table(fields: [Field], headings: [Text], rows: [List<Text>]) -> Lis
   samples = cells.samples_by_column(rows, headings.size)
 
   // Reading the cells is the slow part, so fields of one type share it.
-  var fits_by_kind = Map<Kind, List<cells.Points>>(), scores = List<List<Score>>()
+  var verdicts_by_kind = Map<Kind, List<Verdict>>()
+  var scores = List<List<Score>>(), fits = List<List<Fit>>(), has_named_column = List<Bool>()
   for done, field in fields {
-    invariant every kind, known in fits_by_kind {
+    invariant every kind, known in verdicts_by_kind {
       known.size == headings.size and every column in 0..headings.size {
-        known[column] == Judge(kind).points(samples[column])
+        known[column] == Judge(kind).verdict(samples[column])
       }
     }
 
     invariant scores.size == done and every row in scores { row.size == headings.size }
 
-    fits = fits_by_kind.get_or_insert_by(field.kind, () => {
+    verdicts = verdicts_by_kind.get_or_insert_by(field.kind, () => {
       judge = Judge(field.kind)
-      samples.map(column => judge.points(column))
+      samples.map(column => judge.verdict(column))
     })
 
     names = names_of(field)
+    wordings = phrases.map(phrase => best_wording(phrase, names))
     scores.push(List.filled_by(headings.size, at => {
-      combined(field.kind, best_wording(phrases[at], names), fits[at])
+      combined(field.kind, wordings[at], verdicts[at].points)
     }))
+
+    fits.push(verdicts.map(verdict => verdict.fit))
+    has_named_column.push(wordings.any(points => points >= wording.same_words))
   }
 
-  scores
+  Survey { scores, fits, has_named_column }
 }
 
 // A named column's cells may be in a format that isn't recognized. So however badly they fit, it

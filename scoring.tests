@@ -1,3 +1,7 @@
+fn score_table(fields: [Field], headings: [Text], rows: [List<Text>]) -> List<List<Score>> {
+  survey(fields, headings, rows).scores
+}
+
 test "a score adds the wording's points to the cells'" {
   fields = [Field { name: "email", kind: :email }, Field { name: "note" }]
   scores = score_table(fields, ["Email", "Referrer", "Note"], [["?", "ann@example.com", ""]])
@@ -39,4 +43,11 @@ test "a score depends only on its own field and column" (
       expect score_table([fields[at]], [headings[column]], alone) == [[score]]
     }
   }
+}
+
+test "a survey says which columns have a fitting cell, and which fields a named column" {
+  fields = [Field { name: "email", kind: :email }, Field { name: "zip", aliases: ["postcode"] }]
+  found = survey(fields, ["Work email", "Postcodes", "Note"], [["a@b.co", "LS1", "N/A"]])
+  expect found.fits == [[:some_fit, :none_fit, :no_cells], [:some_fit, :some_fit, :no_cells]]
+  expect found.has_named_column == [false, true]
 }

@@ -24,7 +24,7 @@ spec fn Upload.contest(self, fields: [Field], options: Options) -> Contest {
   Contest {
     fields,
     column_count: @headings.size,
-    scores: scoring.score_table(fields, @headings, @rows),
+    scores: scoring.survey(fields, @headings, @rows).scores,
     pins: @pins,
     options,
   }
@@ -126,8 +126,8 @@ proof fn contests_are_twins(
   options: Options,
 ) {
   require is_shuffle(upload, shuffled, order)
-  require scoring.score_table(fields, upload.headings, upload.rows) returns _
-  require scoring.score_table(fields, shuffled.headings, shuffled.rows) returns _
+  require scoring.survey(fields, upload.headings, upload.rows) returns _
+  require scoring.survey(fields, shuffled.headings, shuffled.rows) returns _
   claim are_twins(
     upload.contest(fields, options),
     shuffled.contest(fields, options),
@@ -273,7 +273,7 @@ proof fn call_decides_each_field(fields: [Field], upload: Upload, options: Optio
   claim if match_columns(
     fields, upload.headings, upload.rows, upload.pins, options,
   ) returns matching {
-    scoring.score_table(fields, upload.headings, upload.rows) returns _
+    scoring.survey(fields, upload.headings, upload.rows) returns _
       and decides(upload.contest(fields, options), at, matching)
   }
 }
