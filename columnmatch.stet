@@ -10,11 +10,14 @@ part rules, proofs/columnmatch
 import ./assignment { Choice, Contender, Gain, Gains, Solution, max_columns, max_fields }
 import ./cells
 import ./pinning
+import ./remembering
 import ./scoring
 
 pub type Field = scoring.Field
 pub type Kind = cells.Kind
 pub type Pin = pinning.Pin
+pub type Memory = remembering.Memory
+pub type RememberedChoice = remembering.Choice
 
 // Up to 50 points for the heading's wording, and up to 50 for the share of cells that fit. The sum
 // is adjusted to keep a lookalike from getting far ahead of a column that's named for the field.
@@ -216,9 +219,7 @@ pub fn match_columns(
     }
   }
 
-  check_size(fields.size, headings.size)
-  check_names(fields)
-  check_pins(pins, fields, headings.size)
+  check_input(fields, headings.size, pins)
   scores = scoring.survey(fields, headings, rows).scores
   gains = gains_around_pins(fields, headings.size, scores, pins, options.empty_score)
   solution = assignment.solve(gains, options.margin)
@@ -231,6 +232,19 @@ pub fn match_columns(
   proof suggestions_are_best(contest, gains, solution, matching)
   proof free_columns_are_far_behind(contest, gains, solution, matching)
   matching
+}
+
+// Returns the earlier memory with these pins in it, each in place of any choice about its field or
+// its column's heading. A pin on a blank or a repeated heading only removes those.
+pub fn remember(
+  fields: [Field],
+  headings: [Text],
+  rows: [List<Text>],
+  pins: [Pin],
+  earlier: Memory = Memory(),
+) -> Memory fails Problem {
+  check_input(fields, headings.size, pins)
+  remembering.updated(earlier, fields, headings, scoring.survey(fields, headings, rows), pins)
 }
 
 fn report(fields: [Field], pins: [Pin], scores: [List<Score>], solution: Solution) -> Matching {
@@ -278,6 +292,12 @@ fn settled_match(
 
 fn is_contested(choice: Choice, contenders: [Contender]) -> Bool {
   contenders.any(contender => contender.choice != choice)
+}
+
+fn check_input(fields: [Field], column_count: Size, pins: [Pin]) fails Problem {
+  check_size(fields.size, column_count)
+  check_names(fields)
+  check_pins(pins, fields, column_count)
 }
 
 fn check_size(field_count: Size, column_count: Size) fails Problem {

@@ -1,0 +1,95 @@
+// A customer's choices, kept by heading so that they still mean the same once the columns move.
+
+import unicode
+import ./pinning { Pin }
+import ./scoring { Field, Survey }
+
+// A field is given by its name, and a column by its heading as it was typed.
+pub type Choice = pair(field: Text, heading: Text) | skip_field(Text) | skip_heading(Text)
+
+pub fn Choice.field(self) -> Str? {
+  match self {
+    :pair(field, _) | :skip_field(field) => field
+    :skip_heading(_) => none
+  }
+}
+
+pub fn Choice.heading(self) -> Str? {
+  match self {
+    :pair(_, heading) | :skip_heading(heading) => heading
+    :skip_field(_) => none
+  }
+}
+
+// A choice, and what a later upload needs to know of the table that it was made on. The first flag
+// is only set for a pair, and the second for a skipped field.
+pub data Entry { choice: Choice, had_fitting_cell: Bool, had_named_column: Bool }
+
+// No two choices are about one field or one heading, and no heading is blank.
+pub type Memory { entries: List<Entry> }
+
+pub Memory is Equal
+
+// Returns a memory with no choices.
+pub fn Memory.new() -> Memory { Memory { entries: [] } }
+
+// Returns the choices, oldest first.
+pub fn Memory.choices(self) -> List<Choice> { @entries.map(entry => entry.choice) }
+
+// Headings are the same if their keys are, and a blank heading's key is empty. This is far stricter
+// than scoring, since a choice is applied without a second look.
+pub fn key_of(heading: Str) -> Text {
+  var visible = ""
+  for c in heading.chars {
+    if not unicode.is_default_ignorable(c) { visible.push_char(c) }
+  }
+
+  unicode.name_key(visible)
+}
+
+// Returns the earlier choices that no pin is about, and then a choice for each pin.
+pub fn updated(
+  earlier: Memory,
+  fields: [Field],
+  headings: [Text],
+  survey: Survey,
+  pins: [Pin],
+) -> Memory {
+  keys = headings.map(heading => key_of(heading))
+  pinned_keys = Set.of(pins.filter_map(pin => keys[try pin.column()]))
+  var entries = earlier.entries.filter(entry => {
+    not (entry.choice.field() is some(name) and pinning.is_field_pinned(pins, name))
+      and not (entry.choice.heading() is some(heading) and pinned_keys.has(key_of(heading)))
+  })
+
+  for at, pin in pins {
+    if pins[..at].has(pin) { continue }
+    if pin.column() is some(column) and not identifies_column(keys, keys[column]) { continue }
+    entries.push(entry_for(pin, fields, headings, survey))
+  }
+
+  Memory { entries }
+}
+
+fn identifies_column(keys: [Text], key: Str) -> Bool {
+  not key.is_empty() and keys.count(other => other == key) == 1
+}
+
+fn entry_for(pin: Pin, fields: [Field], headings: [Text], survey: Survey) -> Entry {
+  choice: Choice = match pin {
+    :pair(field, column) => :pair(field, headings[column])
+    :skip_field(field) => :skip_field(field)
+    :skip_column(column) => :skip_heading(headings[column])
+  }
+
+  position = fields.find_where(field => pin.field() == field.name)
+  Entry {
+    choice,
+    had_fitting_cell: pin is :pair(_, column)
+      and position is some(at)
+      and survey.fits[at][column] is :some_fit,
+    had_named_column: pin is :skip_field(_)
+      and position is some(at)
+      and survey.has_named_column[at],
+  }
+}
