@@ -18,6 +18,7 @@ pub type Kind = cells.Kind
 pub type Pin = pinning.Pin
 pub type Memory = remembering.Memory
 pub type RememberedChoice = remembering.Choice
+pub type UnreadableMemory = remembering.Unreadable
 
 // Up to 50 points for the heading's wording, and up to 50 for the share of cells that fit. The sum
 // is adjusted to keep a lookalike from getting far ahead of a column that's named for the field.

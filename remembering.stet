@@ -1,5 +1,6 @@
 // A customer's choices, kept by heading so that they still mean the same once the columns move.
 
+import json { Json }
 import unicode
 import ./pinning { Pin }
 import ./scoring { Field, Survey }
@@ -35,6 +36,46 @@ pub fn Memory.new() -> Memory { Memory { entries: [] } }
 
 // Returns the choices, oldest first.
 pub fn Memory.choices(self) -> List<Choice> { @entries.map(entry => entry.choice) }
+
+// The text is one JSON object, so no part of it is a memory by itself.
+data Saved { remembered_choices: List<Entry> }
+
+Saved is Json { is_saved = true }
+
+// Why a text can't be read as a memory.
+pub type Unreadable = not_a_memory | repeated_field(Text) | repeated_heading(Text)
+
+pub Unreadable is Shown {
+  fn text(self) -> Text {
+    match self {
+      :not_a_memory => "the text isn't a memory, or is cut short"
+      :repeated_field(name) => "the memory has two choices about the field \"{name}\""
+      :repeated_heading(heading) => "the memory has two choices about the heading \"{heading}\""
+    }
+  }
+}
+
+// Returns one line of text, which `from_text` reads back.
+pub fn Memory.to_text(self) -> Text { json.encode(Saved { remembered_choices: @entries }) }
+
+pub fn Memory.from_text(text: Str) -> Memory fails Unreadable {
+  saved = json.decode_strict<Saved>(text) catch _ { fail :not_a_memory }
+  check_entries(saved.remembered_choices)
+  Memory { entries: saved.remembered_choices }
+}
+
+// Otherwise a match could give one field two columns, or go by a heading that names nothing.
+fn check_entries(entries: [Entry]) fails Unreadable {
+  var names = Set<Text>(), keys = Set<Text>()
+  for entry in entries {
+    if entry.choice.field() is some(name) and not names.add(name) { fail :repeated_field(name) }
+    if entry.choice.heading() is some(heading) {
+      key = key_of(heading)
+      if key.is_empty() { fail :not_a_memory }
+      if not keys.add(key) { fail :repeated_heading(heading) }
+    }
+  }
+}
 
 // Headings are the same if their keys are, and a blank heading's key is empty. This is far stricter
 // than scoring, since a choice is applied without a second look.
