@@ -18,6 +18,8 @@ pub type Kind = cells.Kind
 pub type Pin = pinning.Pin
 pub type Memory = remembering.Memory
 pub type RememberedChoice = remembering.Choice
+pub type SetAside = remembering.SetAside
+pub type Reason = remembering.Reason
 pub type UnreadableMemory = remembering.Unreadable
 
 // Up to 50 points for the heading's wording, and up to 50 for the share of cells that fit. The sum
@@ -61,6 +63,18 @@ pub data Matching {
 
   // The required fields that aren't in the mapping, including those with a close call.
   missing: List<Text>,
+}
+
+// A new field in Matching or Match would break a caller's pattern that lists them all, so what a
+// memory adds is kept here.
+pub data MatchingWithMemory {
+  matching: Matching,
+
+  // The fields whose matches came from the memory, in the order of the fields. They aren't pinned.
+  remembered: List<Text>,
+
+  // The choices that weren't applied, in the memory's order.
+  set_aside: List<SetAside>,
 }
 
 pub type Problem =
@@ -222,17 +236,27 @@ pub fn match_columns(
 
   check_input(fields, headings.size, pins)
   scores = scoring.survey(fields, headings, rows).scores
-  gains = gains_around_pins(fields, headings.size, scores, pins, options.empty_score)
-  solution = assignment.solve(gains, options.margin)
+  match_scored(fields, headings.size, scores, pins, options)
+}
 
-  matching = report(fields, pins, scores, solution)
+// Matches as `match_columns` does, with each of the memory's choices as one more pin, unless it's
+// set aside.
+pub fn match_with_memory(
+  fields: [Field],
+  headings: [Text],
+  rows: [List<Text>],
+  memory: Memory,
+  pins: [Pin] = [],
+  options: Options = Options {},
+) -> MatchingWithMemory fails Problem {
+  check_input(fields, headings.size, pins)
+  survey = scoring.survey(fields, headings, rows)
+  recalled = remembering.recall(memory, fields, headings, survey, pins)
+  var matching = match_scored(fields, headings.size, survey.scores, pins + recalled.pins, options)
 
-  proof mapping_is_agreed(contest, gains, solution, matching)
-  proof matches_are_strong(contest, gains, solution, matching)
-  proof close_calls_are_real(contest, gains, solution, matching)
-  proof suggestions_are_best(contest, gains, solution, matching)
-  proof free_columns_are_far_behind(contest, gains, solution, matching)
-  matching
+  remembered = matching.mapping.keys().filter(name => pinning.is_field_pinned(recalled.pins, name))
+  for name in remembered { matching.mapping[name].is_pinned = false }
+  MatchingWithMemory { matching, remembered, set_aside: recalled.set_aside }
 }
 
 // Returns the earlier memory with these pins in it, each in place of any choice about its field or
@@ -246,6 +270,28 @@ pub fn remember(
 ) -> Memory fails Problem {
   check_input(fields, headings.size, pins)
   remembering.updated(earlier, fields, headings, scoring.survey(fields, headings, rows), pins)
+}
+
+fn match_scored(
+  fields: [Field],
+  column_count: Size,
+  scores: [List<Score>],
+  pins: [Pin],
+  options: Options,
+) -> Matching {
+  spec contest = Contest { fields, column_count, scores, pins, options }
+
+  gains = gains_around_pins(fields, column_count, scores, pins, options.empty_score)
+  solution = assignment.solve(gains, options.margin)
+
+  matching = report(fields, pins, scores, solution)
+
+  proof mapping_is_agreed(contest, gains, solution, matching)
+  proof matches_are_strong(contest, gains, solution, matching)
+  proof close_calls_are_real(contest, gains, solution, matching)
+  proof suggestions_are_best(contest, gains, solution, matching)
+  proof free_columns_are_far_behind(contest, gains, solution, matching)
+  matching
 }
 
 fn report(fields: [Field], pins: [Pin], scores: [List<Score>], solution: Solution) -> Matching {

@@ -134,3 +134,75 @@ fn entry_for(pin: Pin, fields: [Field], headings: [Text], survey: Survey) -> Ent
       and survey.has_named_column[at],
   }
 }
+
+// Why a choice wasn't applied. If several hold, it's the first of them.
+pub type Reason =
+  | field_not_declared
+  | heading_absent
+  | heading_repeated
+  | pinned_today
+  | cells_changed
+  | named_column_appeared
+
+pub data SetAside { choice: Choice, reason: Reason }
+
+// Each of a memory's choices is in one of these lists, which keep the memory's order.
+pub data Recalled { pins: List<Pin>, set_aside: List<SetAside> }
+
+// Turns each choice into a pin on today's table, or sets it aside.
+pub fn recall(
+  memory: Memory,
+  fields: [Field],
+  headings: [Text],
+  survey: Survey,
+  pins: [Pin],
+) -> Recalled {
+  keys = headings.map(heading => key_of(heading))
+  var applied = List<Pin>(), set_aside = List<SetAside>()
+  for entry in memory.entries {
+    applied.push(pin_for(entry, fields, keys, survey, pins) catch reason {
+      set_aside.push(SetAside { choice: entry.choice, reason })
+      continue
+    })
+  }
+
+  Recalled { pins: applied, set_aside }
+}
+
+fn pin_for(entry: Entry, fields: [Field], keys: [Text], survey: Survey, pins: [Pin]) -> Pin
+    fails Reason {
+  match entry.choice {
+    :pair(name, heading) => {
+      at = position_of(fields, name)
+      column = column_of(keys, heading)
+      if pinning.is_field_pinned(pins, name) or pinning.is_column_pinned(pins, column) {
+        fail :pinned_today
+      }
+
+      if entry.had_fitting_cell and survey.fits[at][column] is :none_fit { fail :cells_changed }
+      :pair(name, column)
+    }
+    :skip_field(name) => {
+      at = position_of(fields, name)
+      if pinning.is_field_pinned(pins, name) { fail :pinned_today }
+      if survey.has_named_column[at] and not entry.had_named_column { fail :named_column_appeared }
+      :skip_field(name)
+    }
+    :skip_heading(heading) => {
+      column = column_of(keys, heading)
+      if pinning.is_column_pinned(pins, column) { fail :pinned_today }
+      :skip_column(column)
+    }
+  }
+}
+
+fn position_of(fields: [Field], name: Str) -> Size fails Reason {
+  fields.find_where(field => field.name == name) else fail :field_not_declared
+}
+
+fn column_of(keys: [Text], heading: Str) -> Size fails Reason {
+  key = key_of(heading)
+  column = keys.find(key) else fail :heading_absent
+  if keys[column + 1..].has(key) { fail :heading_repeated }
+  column
+}

@@ -1,6 +1,8 @@
 // The upload that the tests of a memory start from, and ways to change it for a later month.
 
-import columnmatch { Field, Matching, Memory, Pin, match_columns, remember }
+import columnmatch {
+  Field, Matching, MatchingWithMemory, Memory, Pin, match_columns, match_with_memory, remember,
+}
 
 pub data Column { heading: Text, cells: List<Text> }
 
@@ -42,6 +44,10 @@ pub fn Month.remembered(self, pins: [Pin], earlier: Memory = Memory()) -> Memory
 
 pub fn Month.matched(self, pins: [Pin] = []) -> Matching {
   match_columns(@fields, @headings(), @rows(), pins)
+}
+
+pub fn Month.matched_with(self, memory: Memory, pins: [Pin] = []) -> MatchingWithMemory {
+  match_with_memory(@fields, @headings(), @rows(), memory, pins)
 }
 
 pub fn Month.adding(take self, heading: Str, cells: [Text]) -> Month {
