@@ -1,7 +1,7 @@
 // Large inputs that are little work. They're sized so that work that grows much faster than the
 // input runs past a test's time limit.
 
-import columnmatch { Field, match_columns }
+import columnmatch { Field, Memory, Pin, match_columns, match_with_memory, remember }
 
 test "a few columns are matched to a large catalog of fields" {
   fields = List.filled_by(4_000, at => Field { name: "attribute_{at}" })
@@ -53,4 +53,19 @@ test "only the names and the headings multiply the work" {
 
   matching = match_columns(fields, headings, rows)
   expect matching.mapping.keys() == ["sku"] and matching.close_calls.size == sizes.fields - 1
+}
+
+test "a large memory is made, saved and used on a sheet with many empty rows" {
+  fields = List.filled_by(300, at => Field { name: "field {at}", kind: :number })
+  headings = List.filled_by(1_000, at => "Column {at}")
+  rows = List.filled(1_000_000, List<Text>()) + [List.filled(1_000, copy "12")]
+  pins = List.filled_by(1_000, at => if at < 300 {
+    Pin.pair("field {at}", at)
+  } else {
+    Pin.skip_column(at)
+  })
+
+  memory = Memory.from_text(remember(fields, headings, rows, pins).to_text())
+  result = match_with_memory(fields, headings.reversed(), rows, memory)
+  expect result.remembered.size == 300 and result.set_aside.is_empty()
 }
