@@ -281,6 +281,10 @@ fn match_scored(
 ) -> Matching {
   spec contest = Contest { fields, column_count, scores, pins, options }
 
+  proved require are_names_distinct(fields), can_keep(pins, fields, column_count)
+  proved require is_within_limits(fields.size, column_count)
+  proved require scores.size == fields.size and every row in scores { row.size == column_count }
+
   gains = gains_around_pins(fields, column_count, scores, pins, options.empty_score)
   solution = assignment.solve(gains, options.margin)
 

@@ -35,15 +35,46 @@ pub spec fn is_named(field: Field, heading: Text) -> Bool {
   best_wording(Phrase(heading), names_of(field)) >= wording.same_words
 }
 
+pub spec fn pair_fit(field: Field, samples: [Text]) -> Fit {
+  Judge(field.kind).verdict(samples).fit
+}
+
 // What comparing the fields with the columns found. Each list has an item for each field, and each
 // row an item for each column. A memory needs more than the scores, and comparing again to get it
 // would double the time that a match takes.
 pub data Survey { scores: List<List<Score>>, fits: List<List<Fit>>, has_named_column: List<Bool> }
 
+// The survey says what a memory needs to know of this table.
+pub spec fn Survey.describes(self, fields: [Field], headings: [Text], rows: [List<Text>]) -> Bool {
+  @fits.size == fields.size
+    and @has_named_column.size == fields.size
+    and every at, field in fields {
+      are_fits_of(field, headings.size, rows, @fits[at])
+        and @has_named_column[at] == any heading in headings { is_named(field, heading) }
+    }
+}
+
+spec fn are_fits_of(field: Field, column_count: Int, rows: [List<Text>], fits: [Fit]) -> Bool {
+  fits.size == column_count
+    and every column, fit in fits { fit == pair_fit(field, cells.samples(rows, column)) }
+}
+
+spec fn are_scores_of(field: Field, headings: [Text], rows: [List<Text>], scores: [Score]) -> Bool {
+  scores.size == headings.size and every column, heading in headings {
+    scores[column] == pair_score(field, heading, cells.samples(rows, column))
+      and if is_named(field, heading) {
+        scores[column] >= best_lookalike(field.kind) - default_margin
+      } else {
+        scores[column] <= best_lookalike(field.kind)
+      }
+  }
+}
+
 pub fn survey(fields: [Field], headings: [Text], rows: [List<Text>]) -> Survey {
   claim result.scores.size == fields.size
     and every row in result.scores { row.size == headings.size }
   claim terminates
+  claim result.describes(fields, headings, rows)
   claim every at, field in fields {
     every column, heading in headings {
       result.scores[at][column] == pair_score(field, heading, cells.samples(rows, column))
@@ -71,10 +102,17 @@ pub fn survey(fields: [Field], headings: [Text], rows: [List<Text>]) -> Survey {
     invariant every kind, known in verdicts_by_kind {
       known.size == headings.size and every column in 0..headings.size {
         known[column] == Judge(kind).verdict(samples[column])
+          and known[column].points <= cells.full_fit(kind)
       }
     }
 
     invariant scores.size == done and every row in scores { row.size == headings.size }
+    invariant every at in 0..done { are_scores_of(fields[at], headings, rows, scores[at]) }
+    invariant fits.size == done
+      and every at in 0..done { are_fits_of(fields[at], headings.size, rows, fits[at]) }
+    invariant has_named_column.size == done and every at in 0..done {
+      has_named_column[at] == any heading in headings { is_named(fields[at], heading) }
+    }
 
     verdicts = verdicts_by_kind.get_or_insert_by(field.kind, () => {
       judge = Judge(field.kind)
@@ -83,10 +121,13 @@ pub fn survey(fields: [Field], headings: [Text], rows: [List<Text>]) -> Survey {
 
     names = names_of(field)
     wordings = phrases.map(phrase => best_wording(phrase, names))
-    scores.push(List.filled_by(headings.size, at => {
-      combined(field.kind, wordings[at], verdicts[at].points)
-    }))
+    row = List.filled_by(
+      headings.size,
+      at => combined(field.kind, wordings[at], verdicts[at].points),
+    )
+    prove are_scores_of(field, headings, rows, row)
 
+    scores.push(row)
     fits.push(verdicts.map(verdict => verdict.fit))
     has_named_column.push(wordings.any(points => points >= wording.same_words))
   }
