@@ -10,7 +10,7 @@ part rules, proofs/columnmatch
 import ./assignment { Choice, Contender, Gain, Gains, Solution, max_columns, max_fields }
 import ./cells
 import ./pinning
-import ./remembering
+import ./remembering { Recalled, Upload }
 import ./scoring
 
 pub type Field = scoring.Field
@@ -121,11 +121,7 @@ pub fn match_columns(
 
   claim never panics except [assignment.solver_fault]
   claim terminates
-  claim succeeds
-    == (are_names_distinct(fields)
-      and can_keep(pins, fields, headings.size)
-      and is_within_limits(fields.size, headings.size))
-
+  claim succeeds == is_acceptable(fields, headings.size, pins)
   claim if fails problem { has_problem(fields, headings.size, pins, problem) }
   claim if succeeds {
     every name, _ in result.mapping {
@@ -249,13 +245,48 @@ pub fn match_with_memory(
   pins: [Pin] = [],
   options: Options = Options {},
 ) -> MatchingWithMemory fails Problem {
-  check_input(fields, headings.size, pins)
-  survey = scoring.survey(fields, headings, rows)
-  recalled = remembering.recall(memory, fields, headings, survey, pins)
-  var matching = match_scored(fields, headings.size, survey.scores, pins + recalled.pins, options)
+  claim never panics except [assignment.solver_fault]
+  claim terminates
 
-  remembered = matching.mapping.keys().filter(name => pinning.is_field_pinned(recalled.pins, name))
-  for name in remembered { matching.mapping[name].is_pinned = false }
+  // No memory makes a match fail, overrides a pin, or has a column feed two fields.
+  claim succeeds == is_acceptable(fields, headings.size, pins)
+  claim if fails problem { has_problem(fields, headings.size, pins, problem) }
+  claim if succeeds {
+    every pin in pins { keeps(result.matching.mapping, pin) }
+  }
+
+  claim if succeeds {
+    feeds_each_column_once(result.matching.mapping, headings.size)
+  }
+
+  // Each choice is either set aside for the first reason that holds, or is one of the applied pins.
+  // Apart from its marks, the result is what those would give if they were passed as pins.
+  claim if succeeds {
+    today = Upload(fields, headings, rows, pins)
+    applied = today.recall(memory).pins
+    today.recalls(memory, applied, result.set_aside)
+      and is_marked(match_columns(fields, headings, rows, pins + applied, options), applied, result)
+  }
+
+  check_input(fields, headings.size, pins)
+  upload = Upload(fields, headings, rows, pins)
+  recalled = upload.recall(memory)
+  all_pins = pins + recalled.pins
+  marked(match_scored(fields, headings.size, upload.survey.scores, all_pins, options), recalled)
+}
+
+// Marks the matches that came from a memory as remembered, and not as pinned.
+fn marked(take matching: Matching, recalled: Recalled) -> MatchingWithMemory {
+  claim is_marked(old matching, recalled.pins, result) and result.set_aside == recalled.set_aside
+
+  var remembered = List<Text>()
+  for name, edit found in matching.mapping {
+    if recalled.pins.has(:pair(name, found.column)) {
+      found.is_pinned = false
+      remembered.push(name)
+    }
+  }
+
   MatchingWithMemory { matching, remembered, set_aside: recalled.set_aside }
 }
 
@@ -268,8 +299,14 @@ pub fn remember(
   pins: [Pin],
   earlier: Memory = Memory(),
 ) -> Memory fails Problem {
+  claim never panics
+  claim terminates
+  claim succeeds == is_acceptable(fields, headings.size, pins)
+  claim if fails problem { has_problem(fields, headings.size, pins, problem) }
+  claim if succeeds { Upload(fields, headings, rows, pins).turns(earlier, result) }
+
   check_input(fields, headings.size, pins)
-  remembering.updated(earlier, fields, headings, scoring.survey(fields, headings, rows), pins)
+  Upload(fields, headings, rows, pins).remember(earlier)
 }
 
 fn match_scored(

@@ -4,7 +4,9 @@ part proofs/shuffling
 
 import ./assignment { Choice }
 import ./cells
-import ./columnmatch { Contest, Field, Match, Matching, Options, Pin, can_keep, match_columns }
+import ./columnmatch {
+  Contest, Field, Match, Matching, Memory, Options, Pin, can_keep, match_columns,
+}
 import ./scoring
 
 pub data Upload { headings: List<Text>, rows: List<List<Text>>, pins: List<Pin> }
@@ -120,4 +122,8 @@ pub spec fn offers(matching: Matching, field: Text, column: Int, shortfall: Int)
     call.field == field
       and any each in call.candidates { each.column == column and each.shortfall == shortfall }
   }
+}
+
+pub proof fn memory_is_read_back(memory: Memory) {
+  claim Memory.from_text(memory.to_text()) == memory
 }

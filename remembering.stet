@@ -1,7 +1,10 @@
 // A customer's choices, kept by heading so that they still mean the same once the columns move.
 
+part memory_rules
+
 import json { Json }
 import unicode
+import ./cells { Fit }
 import ./pinning { Pin }
 import ./scoring { Field, Survey }
 
@@ -9,6 +12,10 @@ import ./scoring { Field, Survey }
 pub type Choice = pair(field: Text, heading: Text) | skip_field(Text) | skip_heading(Text)
 
 pub fn Choice.field(self) -> Str? {
+  claim every name: Text {
+    (result == name) == (self == :skip_field(name) or (self is :pair(field, _) and field == name))
+  }
+
   match self {
     :pair(field, _) | :skip_field(field) => field
     :skip_heading(_) => none
@@ -16,6 +23,11 @@ pub fn Choice.field(self) -> Str? {
 }
 
 pub fn Choice.heading(self) -> Str? {
+  claim every text: Text {
+    (result == text)
+      == (self == :skip_heading(text) or (self is :pair(_, heading) and heading == text))
+  }
+
   match self {
     :pair(_, heading) | :skip_heading(heading) => heading
     :skip_field(_) => none
@@ -26,8 +38,8 @@ pub fn Choice.heading(self) -> Str? {
 // is only set for a pair, and the second for a skipped field.
 pub data Entry { choice: Choice, had_fitting_cell: Bool, had_named_column: Bool }
 
-// No two choices are about one field or one heading, and no heading is blank.
 pub type Memory { entries: List<Entry> }
+  claim are_consistent(@entries)
 
 pub Memory is Equal
 
@@ -66,8 +78,21 @@ pub fn Memory.from_text(text: Str) -> Memory fails Unreadable {
 
 // Otherwise a match could give one field two columns, or go by a heading that names nothing.
 fn check_entries(entries: [Entry]) fails Unreadable {
+  claim succeeds == are_consistent(entries)
+
   var names = Set<Text>(), keys = Set<Text>()
-  for entry in entries {
+  for at, entry in entries {
+    invariant are_consistent(entries[..at])
+    invariant every name: Text {
+      names.has(name) == any earlier in 0..at { entries[earlier].choice.field() == name }
+    }
+
+    invariant every key: Text {
+      keys.has(key) == any earlier in 0..at {
+        entries[earlier].choice.heading() is some(heading) and key_of(heading) == key
+      }
+    }
+
     if entry.choice.field() is some(name) and not names.add(name) { fail :repeated_field(name) }
     if entry.choice.heading() is some(heading) {
       key = key_of(heading)
@@ -88,52 +113,126 @@ pub fn key_of(heading: Str) -> Text {
   unicode.name_key(visible)
 }
 
+// The upload that a memory is made from, or used on.
+pub type Upload {
+  pub readonly fields: [Field],
+  pub readonly headings: [Text],
+  pub readonly pins: [Pin],
+  pub readonly survey: Survey,
+  keys: List<Text>,
+}
+  claim are_keys(@keys, @headings)
+
+pub fn Upload.new(fields: [Field], headings: [Text], rows: [List<Text>], pins: [Pin]) -> Upload {
+  survey = scoring.survey(fields, headings, rows)
+  Upload { fields, headings, pins, survey, keys: headings.map(heading => key_of(heading)) }
+}
+
 // Returns the earlier choices that no pin is about, and then a choice for each pin.
-pub fn updated(
-  earlier: Memory,
-  fields: [Field],
-  headings: [Text],
-  survey: Survey,
-  pins: [Pin],
-) -> Memory {
-  keys = headings.map(heading => key_of(heading))
-  pinned_keys = Set.of(pins.filter_map(pin => keys[try pin.column()]))
-  var entries = earlier.entries.filter(entry => {
-    not (entry.choice.field() is some(name) and pinning.is_field_pinned(pins, name))
-      and not (entry.choice.heading() is some(heading) and pinned_keys.has(key_of(heading)))
-  })
+pub fn Upload.remember(self, earlier: Memory) -> Memory {
+  proved require @is_sound()
+  claim @turns(earlier, result)
 
-  for at, pin in pins {
-    if pins[..at].has(pin) { continue }
-    if pin.column() is some(column) and not identifies_column(keys, keys[column]) { continue }
-    entries.push(entry_for(pin, fields, headings, survey))
+  kept = @kept_from(earlier)
+  var added = List<Entry>()
+  for at, pin in @pins {
+    invariant @records_all(@pins[..at], added) and are_consistent(added)
+
+    if @pins[..at].has(pin) { continue }
+    if pin.column() is some(column) and not @is_identified(column) { continue }
+    added.push(@entry_for(pin))
   }
 
-  Memory { entries }
+  Memory { entries: kept + added }
 }
 
-fn identifies_column(keys: [Text], key: Str) -> Bool {
-  not key.is_empty() and keys.count(other => other == key) == 1
+fn Upload.kept_from(self, earlier: Memory) -> List<Entry> {
+  proved require @is_sound()
+  claim are_consistent(result) and @keeps_just(earlier.entries, result)
+
+  var kept = List<Entry>()
+  for at, entry in earlier.entries {
+    invariant are_consistent(kept) and @keeps_just(earlier.entries[..at], kept)
+
+    if not @has_pin_for(entry.choice) { kept.push(entry) }
+  }
+
+  kept
 }
 
-fn entry_for(pin: Pin, fields: [Field], headings: [Text], survey: Survey) -> Entry {
+fn Upload.has_pin_for(self, choice: Choice) -> Bool {
+  proved require @is_sound()
+  claim result == @has_pin_about(choice)
+
+  if choice.field() is some(name) and pinning.is_field_pinned(@pins, name) { return true }
+  key = key_of(choice.heading() else return false)
+  @pins.any(pin => pin.column() is some(column) and @keys[column] == key)
+}
+
+// The column's heading isn't blank, and no other column has it.
+fn Upload.is_identified(self, column: Int) -> Bool {
+  proved require 0 <= column < @headings.size
+  claim result == (key_of(@headings[column]) != "" and not @is_repeated(@headings[column]))
+
+  key = @keys[column]
+  not key.is_empty() and not @keys[..column].has(key) and not @keys[column + 1..].has(key)
+}
+
+fn Upload.entry_for(self, pin: Pin) -> Entry {
+  proved require @is_sound(), @pins.has(pin), @is_memorable(pin)
+  claim @records(pin, result)
+
   choice: Choice = match pin {
-    :pair(field, column) => :pair(field, headings[column])
+    :pair(field, column) => :pair(field, @headings[column])
     :skip_field(field) => :skip_field(field)
-    :skip_column(column) => :skip_heading(headings[column])
+    :skip_column(column) => :skip_heading(@headings[column])
   }
 
-  position = fields.find_where(field => pin.field() == field.name)
   Entry {
     choice,
-    had_fitting_cell: pin is :pair(_, column)
-      and position is some(at)
-      and survey.fits[at][column] is :some_fit,
-    had_named_column: pin is :skip_field(_)
-      and position is some(at)
-      and survey.has_named_column[at],
+    had_fitting_cell: @fit_of(pin) == :some_fit,
+    had_named_column: @is_named_skip(pin),
   }
 }
+
+// How the column's cells fit the field, if the pin pairs the two.
+fn Upload.fit_of(self, pin: Pin) -> Fit? {
+  proved require @is_sound(), if pin.column() is some(column) { 0 <= column < @headings.size }
+  claim every choice: Choice {
+    if @stands_for(pin, choice) and @reason_not_found(choice) is none {
+      every fit: Fit { @has_fit(choice, fit) == (result == fit) }
+    }
+  }
+
+  :pair(name, column) = pin else return none
+  at = try @position_of(name)
+  prove every other, field in @fields {
+    if field.name == name { other == at }
+  }
+
+  prove every choice: Choice {
+    if @stands_for(pin, choice) and @reason_not_found(choice) is none {
+      choice is :pair(field, heading)
+        and field == name
+        and not @is_repeated(heading)
+        and every other: Int { @is_headed(other, heading) == (other == column) }
+    }
+  }
+
+  @survey.fits[at][column]
+}
+
+// The pin skips a field that a column is named for.
+fn Upload.is_named_skip(self, pin: Pin) -> Bool {
+  proved require @is_sound()
+  claim every choice: Choice {
+    if @stands_for(pin, choice) { result == @skips_named(choice) }
+  }
+
+  pin is :skip_field(name) and @position_of(name) is some(at) and @survey.has_named_column[at]
+}
+
+fn Upload.position_of(self, name: Str) -> Size? { @fields.find_where(field => field.name == name) }
 
 // Why a choice wasn't applied. If several hold, it's the first of them.
 pub type Reason =
@@ -149,60 +248,79 @@ pub data SetAside { choice: Choice, reason: Reason }
 // Each of a memory's choices is in one of these lists, which keep the memory's order.
 pub data Recalled { pins: List<Pin>, set_aside: List<SetAside> }
 
-// Turns each choice into a pin on today's table, or sets it aside.
-pub fn recall(
-  memory: Memory,
-  fields: [Field],
-  headings: [Text],
-  survey: Survey,
-  pins: [Pin],
-) -> Recalled {
-  keys = headings.map(heading => key_of(heading))
-  var applied = List<Pin>(), set_aside = List<SetAside>()
-  for entry in memory.entries {
-    applied.push(pin_for(entry, fields, keys, survey, pins) catch reason {
+// Turns each choice into a pin on this table, or sets it aside.
+pub fn Upload.recall(self, memory: Memory) -> Recalled {
+  proved require @is_sound()
+  claim @recalls(memory, result.pins, result.set_aside)
+  claim @has_room_for(result.pins)
+
+  var pins = List<Pin>(), set_aside = List<SetAside>()
+  for done, entry in memory.entries {
+    invariant @sorts(memory.entries[..done], pins, set_aside)
+    invariant @has_room_for(pins)
+    invariant every pin in pins {
+      any at in 0..done { @stands_for(pin, memory.entries[at].choice) }
+    }
+
+    pin = @pin_for(entry) catch reason {
       set_aside.push(SetAside { choice: entry.choice, reason })
       continue
-    })
+    }
+
+    pins.push(pin)
   }
 
-  Recalled { pins: applied, set_aside }
+  Recalled { pins, set_aside }
 }
 
-fn pin_for(entry: Entry, fields: [Field], keys: [Text], survey: Survey, pins: [Pin]) -> Pin
-    fails Reason {
-  match entry.choice {
-    :pair(name, heading) => {
-      at = position_of(fields, name)
-      column = column_of(keys, heading)
-      if pinning.is_field_pinned(pins, name) or pinning.is_column_pinned(pins, column) {
-        fail :pinned_today
-      }
+fn Upload.pin_for(self, entry: Entry) -> Pin fails Reason {
+  proved require @is_sound()
+  claim if fails reason { @reason_against(entry) == reason }
+  claim if succeeds {
+    @reason_against(entry) is none and @stands_for(result, entry.choice)
+  }
 
-      if entry.had_fitting_cell and survey.fits[at][column] is :none_fit { fail :cells_changed }
-      :pair(name, column)
-    }
-    :skip_field(name) => {
-      at = position_of(fields, name)
-      if pinning.is_field_pinned(pins, name) { fail :pinned_today }
-      if survey.has_named_column[at] and not entry.had_named_column { fail :named_column_appeared }
-      :skip_field(name)
-    }
-    :skip_heading(heading) => {
-      column = column_of(keys, heading)
-      if pinning.is_column_pinned(pins, column) { fail :pinned_today }
-      :skip_column(column)
-    }
+  claim if succeeds { @has_room_for([result]) }
+
+  pin = @located(entry.choice)
+  if @has_pin_for(entry.choice) { fail :pinned_today }
+  if entry.had_fitting_cell and @fit_of(pin) == :none_fit { fail :cells_changed }
+  if not entry.had_named_column and @is_named_skip(pin) { fail :named_column_appeared }
+  pin
+}
+
+// Finds the choice's field and column in this table.
+fn Upload.located(self, choice: Choice) -> Pin fails Reason {
+  claim if fails reason { @reason_not_found(choice) == reason }
+  claim if succeeds {
+    @reason_not_found(choice) is none and @stands_for(result, choice)
+  }
+
+  if choice.field() is some(name) and @position_of(name) is none { fail :field_not_declared }
+  match choice {
+    :pair(name, heading) => :pair(name, @column_of(heading))
+    :skip_field(name) => :skip_field(name)
+    :skip_heading(heading) => :skip_column(@column_of(heading))
   }
 }
 
-fn position_of(fields: [Field], name: Str) -> Size fails Reason {
-  fields.find_where(field => field.name == name) else fail :field_not_declared
-}
+fn Upload.column_of(self, heading: Str) -> Size fails Reason {
+  claim if succeeds {
+    not @is_repeated(heading)
+      and every column: Int { @is_headed(column, heading) == (column == result) }
+  }
 
-fn column_of(keys: [Text], heading: Str) -> Size fails Reason {
+  claim if succeeds { @is_headed(result, heading) }
+  claim if fails reason {
+    if @has_heading(heading) {
+      @is_repeated(heading) and reason is :heading_repeated
+    } else {
+      reason is :heading_absent
+    }
+  }
+
   key = key_of(heading)
-  column = keys.find(key) else fail :heading_absent
-  if keys[column + 1..].has(key) { fail :heading_repeated }
+  column = @keys.find(key) else fail :heading_absent
+  if @keys[column + 1..].has(key) { fail :heading_repeated }
   column
 }

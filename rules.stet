@@ -103,6 +103,12 @@ pub spec fn Contest.is_agreed(self, at: Int, choice: Choice) -> Bool {
     and every other: Choice { other == choice or not @is_plausible(at, other) }
 }
 
+pub spec fn is_acceptable(fields: [Field], column_count: Int, pins: [Pin]) -> Bool {
+  are_names_distinct(fields)
+    and can_keep(pins, fields, column_count)
+    and is_within_limits(fields.size, column_count)
+}
+
 pub spec fn has_problem(fields: [Field], column_count: Int, pins: [Pin], problem: Problem) -> Bool {
   match problem {
     :duplicate_field(name) => is_repeated(fields, name)
@@ -163,4 +169,21 @@ pub spec fn keeps(mapping: Map<Text, Match>, pin: Pin) -> Bool {
     :skip_field(name) => not mapping.has(name)
     :skip_column(column) => every _, found in mapping { found.column != column }
   }
+}
+
+// `found` is the plain matching, with the applied pins' matches marked as remembered and not
+// pinned.
+pub spec fn is_marked(plain: Matching, applied: [Pin], found: MatchingWithMemory) -> Bool {
+  found.matching.close_calls == plain.close_calls
+    and found.matching.missing == plain.missing
+    and every name: Text {
+      if plain.mapping.get(name) is some(each) {
+        is_remembered = applied.has(:pair(name, each.column))
+        found.remembered.has(name) == is_remembered
+          and found.matching.mapping.get(name)
+            == Match { ..each, is_pinned: each.is_pinned and not is_remembered }
+      } else {
+        not found.remembered.has(name) and not found.matching.mapping.has(name)
+      }
+    }
 }
