@@ -268,6 +268,18 @@ pub fn match_with_memory(
       and is_marked(match_columns(fields, headings, rows, pins + applied, options), applied, result)
   }
 
+  // The calls in that claim return, so it covers every match.
+  claim if succeeds {
+    Upload(fields, headings, rows, pins) returns _
+      and Upload(fields, headings, rows, pins).recall(memory) returns _
+  }
+
+  claim if succeeds {
+    together = pins + Upload(fields, headings, rows, pins).recall(memory).pins
+    together.size <= Size.max_items()
+      and match_columns(fields, headings, rows, together, options) returns _
+  }
+
   check_input(fields, headings.size, pins)
   upload = Upload(fields, headings, rows, pins)
   recalled = upload.recall(memory)

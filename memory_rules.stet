@@ -17,6 +17,21 @@ pub spec fn overlap(a: Choice, b: Choice) -> Bool {
     or (a.heading() is some(ours) and b.heading() is some(theirs) and is_same_heading(ours, theirs))
 }
 
+pub spec fn entries_of(memory: Memory) -> [Entry] { memory.entries }
+
+pub spec fn Upload.is_of(
+  self,
+  fields: [Field],
+  headings: [Text],
+  rows: [List<Text>],
+  pins: [Pin],
+) -> Bool {
+  @fields == fields
+    and @headings == headings
+    and @pins == pins
+    and @survey.describes(fields, headings, rows)
+}
+
 // The survey is the table's size, the fields' names differ, and the pins can all be kept.
 pub spec fn Upload.is_sound(self) -> Bool {
   @survey.fits.size == @fields.size

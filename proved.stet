@@ -1,12 +1,15 @@
-// The rule that compares two calls: shuffling the columns changes no confident match.
+// The rules that compare two calls: shuffling the columns changes no confident match, and a memory
+// that's saved is read back.
 
-part proofs/shuffling
+part proofs/shuffling, proofs/recalling
 
 import ./assignment { Choice }
 import ./cells
 import ./columnmatch {
-  Contest, Field, Match, Matching, Memory, Options, Pin, can_keep, match_columns,
+  Contest, Field, Match, Matching, MatchingWithMemory, Memory, Options, Pin, SetAside, can_keep,
+  match_columns, match_with_memory,
 }
+import ./remembering
 import ./scoring
 
 pub data Upload { headings: List<Text>, rows: List<List<Text>>, pins: List<Pin> }
@@ -55,6 +58,83 @@ pub proof fn shuffling_causes_no_refusal(
 
   inverse = inverse_of(order)
   prove every at, pin in upload.pins { shuffled.pins[at].field() == pin.field() }
+}
+
+pub proof fn shuffling_changes_no_choice(
+  fields: [Field],
+  upload: Upload,
+  shuffled: Upload,
+  order: [Int],
+  memory: Memory,
+  options: Options,
+) {
+  require is_shuffle(upload, shuffled, order)
+  claim if match_with_memory(
+    fields, upload.headings, upload.rows, memory, upload.pins, options,
+  ) returns before
+      and match_with_memory(
+        fields, shuffled.headings, shuffled.rows, memory, shuffled.pins, options,
+      ) returns after {
+    before.set_aside == after.set_aside and every field in fields {
+      is_treated_alike(field.name, before.matching, after.matching, order)
+        and before.remembered.has(field.name) == after.remembered.has(field.name)
+    }
+  }
+
+  if match_with_memory(
+    fields, upload.headings, upload.rows, memory, upload.pins, options,
+  ) returns before
+      and match_with_memory(
+        fields, shuffled.headings, shuffled.rows, memory, shuffled.pins, options,
+      ) returns after {
+    first = remembering.Upload(fields, upload.headings, upload.rows, upload.pins)
+    second = remembering.Upload(fields, shuffled.headings, shuffled.rows, shuffled.pins)
+    ours = first.recall(memory).pins
+    theirs = second.recall(memory).pins
+    uploads_are_twins(fields, upload, shuffled, order, first, second)
+    twins_sort_alike(
+      first,
+      second,
+      order,
+      inverse_of(order),
+      remembering.entries_of(memory),
+      ours,
+      before.set_aside,
+      theirs,
+      after.set_aside,
+    )
+
+    pinned = Upload { ..upload, pins: upload.pins + ours }
+    moved = Upload { ..shuffled, pins: shuffled.pins + theirs }
+    shuffling_changes_no_match(fields, pinned, moved, order, options)
+    prove match_columns(fields, upload.headings, upload.rows, pinned.pins, options) returns _
+    prove match_columns(fields, shuffled.headings, shuffled.rows, moved.pins, options) returns _
+    if match_columns(fields, upload.headings, upload.rows, pinned.pins, options) returns our_plain
+        and match_columns(
+          fields, shuffled.headings, shuffled.rows, moved.pins, options,
+        ) returns their_plain {
+      prove every field in fields {
+        is_treated_alike(field.name, before.matching, after.matching, order)
+          and before.remembered.has(field.name) == after.remembered.has(field.name)
+      } by {
+        twins_are_marked_alike(
+          field.name,
+          order,
+          inverse_of(order),
+          our_plain,
+          ours,
+          before,
+          their_plain,
+          theirs,
+          after,
+        )
+      }
+    }
+  }
+}
+
+pub proof fn memory_is_read_back(memory: Memory) {
+  claim Memory.from_text(memory.to_text()) == memory
 }
 
 // An `is_shuffle` that asked too much would leave the rules above true, but about less.
@@ -122,8 +202,4 @@ pub spec fn offers(matching: Matching, field: Text, column: Int, shortfall: Int)
     call.field == field
       and any each in call.candidates { each.column == column and each.shortfall == shortfall }
   }
-}
-
-pub proof fn memory_is_read_back(memory: Memory) {
-  claim Memory.from_text(memory.to_text()) == memory
 }

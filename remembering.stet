@@ -105,6 +105,9 @@ fn check_entries(entries: [Entry]) fails Unreadable {
 // Headings are the same if their keys are, and a blank heading's key is empty. This is far stricter
 // than scoring, since a choice is applied without a second look.
 pub fn key_of(heading: Str) -> Text {
+  claim never panics
+  claim terminates
+
   var visible = ""
   for c in heading.chars {
     if not unicode.is_default_ignorable(c) { visible.push_char(c) }
@@ -124,6 +127,8 @@ pub type Upload {
   claim are_keys(@keys, @headings)
 
 pub fn Upload.new(fields: [Field], headings: [Text], rows: [List<Text>], pins: [Pin]) -> Upload {
+  claim result.is_of(fields, headings, rows, pins)
+
   survey = scoring.survey(fields, headings, rows)
   Upload { fields, headings, pins, survey, keys: headings.map(heading => key_of(heading)) }
 }
