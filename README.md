@@ -56,6 +56,95 @@ It fails with a `Problem` if two fields share a name, if a pin names a field or 
 there, or if two pins contradict each other. It also refuses more than 2^30 columns or about 43
 million fields, though memory would usually run out first.
 
+## Remembering a customer's choices
+
+Pins go by position, so they're only good for one upload. A `Memory` keeps them as choices by heading.
+Keep one for each customer.
+
+```
+import acme/columnmatch { Field, Memory, match_columns, match_with_memory, remember }
+
+const fields: List<Field> = [
+  Field { name: "email", kind: :email, is_required: true },
+  Field { name: "amount", kind: :number, is_required: true },
+]
+
+// Returns the text to store for this customer.
+fn january() -> Text {
+  headings: List<Text> = ["Work E-mail", "Home E-mail", "Amount (GBP)"]
+  rows: List<List<Text>> = [["ann@example.com", "ann@example.org", "10.00"]]
+
+  first = match_columns(fields, headings, rows)
+  Console.print("{first.close_calls.map(call => call.field)}")  // ["email", "amount"]
+
+  // The customer settles both.
+  remember(fields, headings, rows, [:pair("email", 0), :pair("amount", 2)]).to_text()
+}
+
+// The columns have moved, and one has been renamed.
+fn february(stored: Text) -> Text {
+  headings: List<Text> = ["Amount (EUR)", "Home E-mail", "WORK E-MAIL"]
+  rows: List<List<Text>> = [["12.00", "bo@example.org", "bo@example.com"]]
+  memory = Memory.from_text(stored)
+
+  first = match_with_memory(fields, headings, rows, memory)
+  Console.print("{first.remembered}")  // ["email"]
+  for each in first.set_aside {
+    Console.print("{each.choice}: {each.reason}")  // pair("amount", "Amount (GBP)"): heading_absent
+  }
+
+  // The customer settles just that one.
+  second = match_with_memory(fields, headings, rows, memory, [:pair("amount", 0)])
+  for field, found in second.matching.mapping {
+    Console.print("{field}: {rows[0][found.column]}")  // email: bo@example.com, then amount: 12.00
+  }
+
+  remember(fields, headings, rows, [:pair("amount", 0)], memory).to_text()
+}
+
+fn main() {
+  stored = february(january())
+  Console.print("{Memory.from_text(stored).choices()}")
+  // [pair("email", "Work E-mail"), pair("amount", "Amount (EUR)")]
+}
+```
+
+`remember(fields, headings, rows, pins, earlier)` can do without an earlier memory, and refuses whatever
+a match would.
+- Each pin becomes a `RememberedChoice`: `:pair(field, heading)`, `:skip_field(field)` or
+  `:skip_heading(heading)`. Matches that nobody pinned aren't remembered.
+- A pin removes every earlier choice about its field or its column's heading. The others stay, even
+  those that this upload couldn't use.
+- A pin on a blank heading, or on one that several columns have, removes those choices too, but isn't
+  remembered.
+- Headings are the same if they differ only in case, in invisible characters, or in spaces at either end.
+
+`Memory()` is an empty memory, and `choices()` lists what one has. It never holds a cell's contents.
+`to_text()` gives one line of JSON, which `Memory.from_text` reads back. That fails with an
+`UnreadableMemory` if the text is cut short, isn't a memory, or has two choices about one field or heading.
+
+`match_with_memory(fields, headings, rows, memory, pins, options)` can do without its last two arguments.
+
+| You get | |
+|-|-|
+| `matching` | What `match_columns` would give with each applied choice as one more pin, except that only today's pins are marked `is_pinned`. So an applied choice is kept however badly it scores. |
+| `remembered` | The fields whose matches came from the memory. |
+| `set_aside` | Each `choice` that wasn't applied, in the memory's order, with the first `reason` below that holds. It has no effect on the match. |
+
+| `Reason` | |
+|-|-|
+| `:field_not_declared` | Its field is no longer declared. |
+| `:heading_absent` | No column has its heading. |
+| `:heading_repeated` | Several columns have its heading. |
+| `:pinned_today` | One of today's pins is about its field or its column, even a pin that agrees. |
+| `:cells_changed` | It's a pair, and some cells fitted the field's kind when it was chosen. Now there are cells, and none fits. Blanks don't count. |
+| `:named_column_appeared` | It skips a field, and a column is now *named* for that field (see below), though none was when it was chosen. |
+
+A memory has two limits:
+- A renamed column isn't followed. Its choice is set aside, and its field is matched as usual.
+- A skipped field stays skipped when a mere lookalike appears. A new "Phone" ends the skip of `phone`,
+  but a new "Work phone" doesn't.
+
 ## How it decides
 
 Each pairing of a field and a column scores up to 100, and a field that stays empty scores 50.
@@ -111,15 +200,16 @@ type isn't validation either, so parse the cells yourself.
 
 On one core, 30 fields, 50 columns and 100 rows take a few milliseconds. 1,000 fields and 1,000
 columns take about two seconds, as do 100 fields and 16,384 columns. 10,000 fields and 50 columns take
-about half a second ([bench/main.stet](bench/main.stet)).
+about half a second ([bench/main.stet](bench/main.stet)). A match with a memory of 1,000 choices takes
+about as long as one with 1,000 pins. `remember` scores the table as a match does, but does no search.
 
 ## What's proved
 
-The claims are on `match_columns` and in [proved.stet](proved.stet), and [rules.stet](rules.stet)
-defines their terms. Here an assignment is one that keeps the pins and uses no column twice. It's
-*near* if its total score is within the margin of the best.
+The claims are on the three calls and in [proved.stet](proved.stet). [rules.stet](rules.stet) and
+[memory_rules.stet](memory_rules.stet) define their terms. Here an assignment is one that keeps the pins
+and uses no column twice. It's *near* if its total score is within the margin of the best.
 
-These hold for every input, whenever the call returns a matching:
+These hold for every input, whenever `match_columns` returns a matching:
 - The mapping has only your fields, and no column in it feeds two of them.
 - The mapping keeps every pin, and marks just the pinned matches as pinned.
 - A field has a column exactly if every near assignment gives it that column.
@@ -143,6 +233,20 @@ It's also proved that:
 - The call ends, and can panic only if the search fails its check. Scoring a heading or a cell can't
   panic at all.
 
+These are proved of a memory. Which headings are the same, blank or named, and which cells fit, is only
+tested.
+- Each choice is either applied, or listed as set aside with the first reason that holds, in the
+  memory's order. Apart from its marks, the result is what `match_columns` gives with the applied choices
+  as pins on today's columns. Just their matches are marked as remembered, and they aren't marked as pinned.
+- No memory overrides a pin, or has a column feed two fields.
+- Shuffling the columns changes no match, no mark, and nothing that's set aside.
+- `remember` keeps just the earlier choices that no pin is about, unchanged. It adds a choice for each
+  pin that isn't on a blank or a repeated heading, and nothing else.
+- No memory has a blank heading, or two choices about one field or one heading.
+- A memory that's turned into text is read back as the same memory.
+- `match_with_memory` and `remember` fail for just the inputs that `match_columns` does, whatever the
+  memory. Both end. `remember` can't panic, and a match can only if the search fails its check.
+
 Apart from the rule on lookalikes, the proofs take the scores as they are, and don't say that a score
 is sensible. They put no limit on time or memory, so limit the size of an upload yourself. They rely on
 the claims of Stet's libraries.
@@ -161,5 +265,7 @@ A wrong answer would panic. That's the one `panic` that `stet add` reports.
 - That the results are in the order of the fields, and how tied candidates are ordered.
 - That shuffling the fields, the rows or the pins changes no match.
 - That pinning a suggestion disturbs no other match.
-- The wording of each `Problem`.
+- The wording of each `Problem` and `UnreadableMemory`.
+- The order of a memory's choices, and of `remembered`.
+- That a text that's cut short or isn't a memory is refused, and which refusal a text gets.
 - That a call stays quick with thousands of fields, empty rows or `one_of` values.
