@@ -90,7 +90,9 @@ fn february(stored: Text) -> Text {
   first = match_with_memory(fields, headings, rows, memory)
   Console.print("{first.remembered}")  // ["email"]
   for each in first.set_aside {
-    Console.print("{each.choice}: {each.reason}")  // pair("amount", "Amount (GBP)"): heading_absent
+    if each.choice.heading() is some(heading) {
+      Console.print("{heading}: {each.reason}")  // Amount (GBP): heading_absent
+    }
   }
 
   // The customer settles just that one.
@@ -104,8 +106,11 @@ fn february(stored: Text) -> Text {
 
 fn main() {
   stored = february(january())
-  Console.print("{Memory.from_text(stored).choices()}")
-  // [pair("email", "Work E-mail"), pair("amount", "Amount (EUR)")]
+  for choice in Memory.from_text(stored).choices() {
+    if choice is :pair(field, heading) {
+      Console.print("{field} <- {heading}")  // email <- Work E-mail, then amount <- Amount (EUR)
+    }
+  }
 }
 ```
 
