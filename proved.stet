@@ -107,6 +107,8 @@ pub proof fn shuffling_changes_no_choice(
     pinned = Upload { ..upload, pins: upload.pins + ours }
     moved = Upload { ..shuffled, pins: shuffled.pins + theirs }
     shuffling_changes_no_match(fields, pinned, moved, order, options)
+
+    // Each match is the plain one for its applied pins, so it's enough to compare those.
     prove match_columns(fields, upload.headings, upload.rows, pinned.pins, options) returns _
     prove match_columns(fields, shuffled.headings, shuffled.rows, moved.pins, options) returns _
     if match_columns(fields, upload.headings, upload.rows, pinned.pins, options) returns our_plain

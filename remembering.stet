@@ -262,7 +262,6 @@ pub fn Upload.recall(self, memory: Memory) -> Recalled {
   var pins = List<Pin>(), set_aside = List<SetAside>()
   for done, entry in memory.entries {
     invariant @sorts(memory.entries[..done], pins, set_aside)
-    invariant @has_room_for(pins)
     invariant every pin in pins {
       any at in 0..done { @stands_for(pin, memory.entries[at].choice) }
     }

@@ -41,9 +41,6 @@ proof fn uploads_are_twins(
 
   inverse = inverse_of(order)
   prove every from, to in inverse { shuffled.headings[to] == upload.headings[from] }
-  prove every at in 0..fields.size {
-    first.survey.has_named_column[at] == second.survey.has_named_column[at]
-  }
 
   prove every at in 0..fields.size {
     every to, from in order { second.survey.fits[at][to] == first.survey.fits[at][from] }
@@ -76,10 +73,6 @@ proof fn headings_carry_over(
 
   claim if second.has_heading(heading) { first.has_heading(heading) }
   claim if second.is_repeated(heading) { first.is_repeated(heading) }
-
-  prove every to, from in order {
-    second.is_headed(to, heading) == first.is_headed(from, heading)
-  }
 }
 
 proof fn facts_carry_over(
@@ -94,15 +87,6 @@ proof fn facts_carry_over(
   claim if second.has_fit(choice, :none_fit) { first.has_fit(choice, :none_fit) }
   claim if second.skips_named(choice) { first.skips_named(choice) }
   claim if choice.field() is some(name) and second.declares(name) { first.declares(name) }
-
-  if choice.heading() is some(heading) {
-    headings_carry_over(first, second, order, inverse, heading)
-  }
-
-  prove every at, pin in second.pins {
-    first.pins[at].field() == pin.field()
-      and first.pins[at].column() == moved_back(pin.column(), order)
-  }
 }
 
 proof fn reasons_are_alike(
@@ -115,6 +99,7 @@ proof fn reasons_are_alike(
   require are_twin_uploads(first, second, order, inverse)
   claim first.reason_against(entry) == second.reason_against(entry)
 
+  // Each fact carries over in both directions, so it's true of both uploads or of neither.
   twin_uploads_are_mutual(first, second, order, inverse)
   facts_carry_over(first, second, order, inverse, entry.choice)
   facts_carry_over(second, first, inverse, order, entry.choice)
@@ -136,14 +121,6 @@ proof fn applied_pin_moves(
   require are_twin_uploads(first, second, order, inverse), first.reason_against(entry) is none
   require first.stands_for(ours, entry.choice), second.stands_for(theirs, entry.choice)
   claim are_moved_pins([ours], [theirs], order)
-
-  if entry.choice.heading() is some(heading)
-      and ours.column() is some(from)
-      and theirs.column() is some(to) {
-    headings_carry_over(first, second, order, inverse, heading)
-    prove first.is_headed(order[to], heading) and not first.is_repeated(heading)
-    prove order[to] == from
-  }
 }
 
 proof fn twins_sort_alike(
@@ -219,12 +196,4 @@ proof fn twins_are_marked_alike(
     columnmatch.is_marked(their_plain, their_pins, theirs)
   claim is_treated_alike(field, ours.matching, theirs.matching, order)
   claim ours.remembered.has(field) == theirs.remembered.has(field)
-
-  if our_plain.mapping.get(field) is some(found) and their_plain.mapping.get(field) is some(moved) {
-    prove every at, pin in our_pins {
-      (pin == :pair(field, found.column)) == (their_pins[at] == :pair(field, moved.column))
-    }
-
-    prove our_pins.has(:pair(field, found.column)) == their_pins.has(:pair(field, moved.column))
-  }
 }
