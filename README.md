@@ -274,3 +274,4 @@ A wrong answer would panic. That's the one `panic` that `stet add` reports.
 - The order of a memory's choices, and of `remembered`.
 - That a text that's cut short or isn't a memory is refused, and which refusal a text gets.
 - That a call stays quick with thousands of fields, empty rows or `one_of` values.
+- That the two examples above can be released in a program of their own, and print what they say.

@@ -116,7 +116,8 @@ pub fn key_of(heading: Str) -> Text {
   unicode.name_key(visible)
 }
 
-// The upload that a memory is made from, or used on.
+// The upload that a memory is made from, or used on. Its methods are `internal`, since a `pub` one
+// with a `proved require` has every user's release prove this package's claims again.
 pub type Upload {
   pub readonly fields: [Field],
   pub readonly headings: [Text],
@@ -134,7 +135,7 @@ pub fn Upload.new(fields: [Field], headings: [Text], rows: [List<Text>], pins: [
 }
 
 // Returns the earlier choices that no pin is about, and then a choice for each pin.
-pub fn Upload.remember(self, earlier: Memory) -> Memory {
+internal fn Upload.remember(self, earlier: Memory) -> Memory {
   proved require @is_sound()
   claim @turns(earlier, result)
 
@@ -254,7 +255,7 @@ pub data SetAside { choice: Choice, reason: Reason }
 pub data Recalled { pins: List<Pin>, set_aside: List<SetAside> }
 
 // Turns each choice into a pin on this table, or sets it aside.
-pub fn Upload.recall(self, memory: Memory) -> Recalled {
+internal fn Upload.recall(self, memory: Memory) -> Recalled {
   proved require @is_sound()
   claim @recalls(memory, result.pins, result.set_aside)
   claim @has_room_for(result.pins)
