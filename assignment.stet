@@ -88,6 +88,9 @@ pub fn solve(gains: Gains, margin: Size) -> Solution {
 
   var contenders = List<List<Contender>>()
   for field in 0..best.size {
+    invariant contenders.size == field
+      and every done, known in contenders { are_contenders(gains, margin, best, done, known) }
+
     node = holders.find(field) else holders.size
     prices = prices_by_node[node]
     found = contenders_at(gains, best, prices, field, margin)
@@ -95,6 +98,7 @@ pub fn solve(gains: Gains, margin: Size) -> Solution {
       contender_is_reached(gains, best, holders, direct, losses, prices, field, node, each)
     }
 
+    prove are_contenders(gains, margin, best, field, found)
     contenders.push(found)
   }
 
@@ -109,18 +113,29 @@ pub spec fn is_solution(gains: Gains, margin: Int, solution: Solution) -> Bool {
   is_assignment(gains, best)
     and solution.contenders.size == best.size
     and every field, contenders in solution.contenders {
-      // A pairing that loses is never chosen, and only contends if it loses no more than the
-      // margin.
-      gain_of(gains, field, best[field]) >= 0
-        and (every each in contenders {
-          is_choice(each.choice, gains.column_count)
-            and gain_of(gains, field, each.choice) >= -margin
-            and each.shortfall <= margin
-            and is_reached(gains, best, field, each)
-        })
-        and are_distinct_choices(contenders)
-        and accounts_for_rivals(gains, best, field, contenders, margin)
+      are_contenders(gains, margin, best, field, contenders)
     }
+}
+
+// A pairing that loses is never chosen, and only contends if it loses no more than the margin.
+pub spec fn are_contenders(
+  gains: Gains,
+  margin: Int,
+  best: [Choice],
+  field: Int,
+  contenders: [Contender],
+) -> Bool {
+  require 0 <= field < best.size
+
+  gain_of(gains, field, best[field]) >= 0
+    and (every each in contenders {
+      is_choice(each.choice, gains.column_count)
+        and gain_of(gains, field, each.choice) >= -margin
+        and each.shortfall <= margin
+        and is_reached(gains, best, field, each)
+    })
+    and are_distinct_choices(contenders)
+    and accounts_for_rivals(gains, best, field, contenders, margin)
 }
 
 // Nothing beats the best, and whatever comes within the margin is made of contenders.
