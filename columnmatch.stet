@@ -284,7 +284,14 @@ pub fn match_with_memory(
   upload = Upload(fields, headings, rows, pins)
   recalled = upload.recall(memory)
   all_pins = pins + recalled.pins
-  marked(match_scored(fields, headings.size, upload.survey.scores, all_pins, options), recalled)
+  plain = match_scored(fields, headings.size, upload.survey.scores, all_pins, options)
+
+  // Marking leaves today's pins alone, since none of them is also an applied one.
+  prove every at, pin in pins { all_pins[at] == pin and keeps(plain.mapping, pin) }
+  prove every pin in pins { not recalled.pins.has(pin) }
+  prove match_columns(fields, headings, rows, all_pins, options) returns _
+  prove identical(match_columns(fields, headings, rows, all_pins, options), plain)
+  marked(plain, recalled)
 }
 
 // Marks the matches that came from a memory as remembered, and not as pinned.

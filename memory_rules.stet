@@ -41,9 +41,9 @@ pub spec fn Upload.is_sound(self) -> Bool {
       every earlier in 0..at { @fields[earlier].name != field.name }
     })
     and every pin in @pins {
-      (if pin.field() is some(name) { @declares(name) })
-        and (if pin.column() is some(column) { 0 <= column < @headings.size })
-        and every other in @pins { not pin.conflicts_with(other) }
+      (if pin is :pair(name, _) | :skip_field(name) { @declares(name) })
+        and (if pin is :pair(_, column) | :skip_column(column) { 0 <= column < @headings.size })
+        and every other in @pins { not pinning.rules_out(pin, other) }
     }
 }
 

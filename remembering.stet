@@ -185,8 +185,9 @@ fn Upload.is_identified(self, column: Int) -> Bool {
 }
 
 fn Upload.entry_for(self, pin: Pin) -> Entry {
-  proved require @is_sound(), @pins.has(pin), @is_memorable(pin)
-  claim @records(pin, result)
+  proved require @is_sound()
+  proved require if pin is :pair(_, column) | :skip_column(column) { 0 <= column < @headings.size }
+  claim if @pins.has(pin) and @is_memorable(pin) { @records(pin, result) }
 
   choice: Choice = match pin {
     :pair(field, column) => :pair(field, @headings[column])
@@ -203,7 +204,7 @@ fn Upload.entry_for(self, pin: Pin) -> Entry {
 
 // How the column's cells fit the field, if the pin pairs the two.
 fn Upload.fit_of(self, pin: Pin) -> Fit? {
-  proved require @is_sound(), if pin.column() is some(column) { 0 <= column < @headings.size }
+  proved require @is_sound(), if pin is :pair(_, column) { 0 <= column < @headings.size }
   claim every choice: Choice {
     if @stands_for(pin, choice) and @reason_not_found(choice) is none {
       every fit: Fit { @has_fit(choice, fit) == (result == fit) }
