@@ -256,6 +256,9 @@ Apart from the rule on lookalikes, the proofs take the scores as they are, and d
 is sensible. They put no limit on time or memory, so limit the size of an upload yourself. They rely on
 the claims of Stet's libraries.
 
+A claim of your own on a function that calls `match_with_memory` may not prove, since Stet then proves
+this package again inside your program, and doesn't get through the memory's part.
+
 ## What's checked at run time
 
 The search for the best assignment isn't proved. **Its answer is checked on every call,** and the
