@@ -98,6 +98,7 @@ pub fn solve(gains: Gains, margin: Size) -> Solution {
       contender_is_reached(gains, best, holders, direct, losses, prices, field, node, each)
     }
 
+    // This keeps the search short for a user's program, which proves it again without our files.
     prove are_contenders(gains, margin, best, field, found)
     contenders.push(found)
   }

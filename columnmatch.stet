@@ -289,6 +289,8 @@ pub fn match_with_memory(
   // Marking leaves today's pins alone, since none of them is also an applied one.
   prove every at, pin in pins { all_pins[at] == pin and keeps(plain.mapping, pin) }
   prove every pin in pins { not recalled.pins.has(pin) }
+
+  // Those pins can all be kept, so `match_columns` would take the same steps.
   prove match_columns(fields, headings, rows, all_pins, options) returns _
   prove identical(match_columns(fields, headings, rows, all_pins, options), plain)
   marked(plain, recalled)
