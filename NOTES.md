@@ -1,8 +1,11 @@
 # Notes
 
 ## Open questions
-- **Should a named column that's spoken for end a field's skip?** Taken as yes, as the ticket words it.
-  So a new "Phone" sets aside the skip of `phone` even if that column is pinned to another field.
+- **May a person pin a field to a column whose heading it excludes?** Taken as yes. The ticket says that
+  a field is never matched to such a column, but doesn't mention pins, and rule 2 outranks it.
+- **Should such a pin last into later uploads?** Taken as no, since an exclusion holds "with or without a
+  memory". The pin is remembered, but its choice is set aside as `:heading_excluded` while the exclusion
+  stands, so that customer has to pin it each time.
 
 ## Rules that must always hold
 1. No column feeds two fields.
@@ -21,9 +24,13 @@
 11. Shuffling the columns doesn't change which remembered choices are applied.
 12. A memory that's saved as text and read back is the same memory, whatever its headings contain.
 13. A memory never holds a cell's contents, or two choices about one field or one heading.
+14. A field is never offered a column whose heading it excludes. It's never matched to one either,
+    unless one of today's pins pairs them. A remembered choice isn't enough.
+15. An exclusion that excludes none of an upload's headings changes nothing in its result.
 
 ## Other rules that a user would notice
-- A lone lookalike may be confident, even "Manager email" for `email`.
+- A lone lookalike may be confident, even "Manager email" for `email`, unless the field excludes it.
+- Exclusions change no score, so a pin on an excluded heading scores what it would without them.
 - A dash in a heading is never a minus, and "no" is never a denial.
 - A required field with a close call is missing.
 - The margin is 10 by default.
@@ -66,3 +73,4 @@
 - A heading is blank if it has only spaces and invisible characters. "-" and "N/A" aren't blank headings.
   Text with a choice about a blank heading isn't a memory.
 - If a field's kind changes, its column's cells are judged by the kind that it had at each time.
+  Whether a column was named for a skipped field likewise goes by the exclusions that it had at each time.
