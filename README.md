@@ -145,6 +145,9 @@ a match would.
 | `:cells_changed` | It's a pair, and some cells fitted the field's kind when it was chosen. Now there are cells, and none fits. Blanks don't count. |
 | `:named_column_appeared` | It skips a field, and a column is now *named* for that field (see below), though none was when it was chosen. |
 
+A newly named column ends a field's skip even if that column is spoken for, as when it's pinned to
+another field. The field may then take a lookalike. Skipping the field again settles it.
+
 A memory has two limits:
 - A renamed column isn't followed. Its choice is set aside, and its field is matched as usual.
 - A skipped field stays skipped when a mere lookalike appears. A new "Phone" ends the skip of `phone`,

@@ -106,6 +106,17 @@ test "a column that's newly named for a field ends its skip, but not its pair" {
   expect settled(result) == ["email=0 remembered", "amount=2 remembered", "phone=5", "city=4"]
 }
 
+test "a named column that's spoken for ends a skip too, until the field is skipped again" {
+  month = january.adding("Phone", phones)
+  pin: Pin = each(:pair("city", 5), :skip_column(5))
+  result = month.matched_with(january_memory(), [pin])
+  expect result.set_aside == [aside(no_phone, :named_column_appeared)]
+  expect result.matching.column_for("phone") == 3
+
+  later = month.matched_with(month.remembered([pin, :skip_field("phone")], january_memory()))
+  expect later.set_aside == [] and later.matching.column_for("phone") is none
+}
+
 test "a field stays skipped if its named column was there, or if a mere lookalike appears" {
   with_phone = january.adding("Phone", phones)
   result = each(
