@@ -26,7 +26,7 @@ pub type UnreadableMemory = remembering.Unreadable
 // is adjusted to keep a lookalike from getting far ahead of a column that's named for the field.
 pub type Score = scoring.Score
 
-// The gain of a pairing that a pin rules out. It loses more than the widest margin.
+// The gain of a pairing that a pin or an exclusion rules out. It loses more than the widest margin.
 const barred = -101
 
 pub data Options {
@@ -231,8 +231,8 @@ pub fn match_columns(
   }
 
   check_input(fields, headings.size, pins)
-  scores = scoring.survey(fields, headings, rows).scores
-  match_scored(fields, headings.size, scores, pins, options)
+  survey = scoring.survey(fields, headings, rows)
+  match_scored(fields, headings.size, survey.scores, survey.excluded, pins, options)
 }
 
 // Matches as `match_columns` does, with each of the memory's choices as one more pin, unless it's
@@ -284,7 +284,9 @@ pub fn match_with_memory(
   upload = Upload(fields, headings, rows, pins)
   recalled = upload.recall(memory)
   all_pins = pins + recalled.pins
-  plain = match_scored(fields, headings.size, upload.survey.scores, all_pins, options)
+  plain = match_scored(
+    fields, headings.size, upload.survey.scores, upload.survey.excluded, all_pins, options,
+  )
 
   // Marking leaves today's pins alone, since none of them is also an applied one.
   prove every at, pin in pins { all_pins[at] == pin and keeps(plain.mapping, pin) }
@@ -334,6 +336,7 @@ fn match_scored(
   fields: [Field],
   column_count: Size,
   scores: [List<Score>],
+  excluded: [List<Bool>],
   pins: [Pin],
   options: Options,
 ) -> Matching {
@@ -343,7 +346,7 @@ fn match_scored(
   proved require is_within_limits(fields.size, column_count)
   proved require scores.size == fields.size and every row in scores { row.size == column_count }
 
-  gains = gains_around_pins(fields, column_count, scores, pins, options.empty_score)
+  gains = gains_around_pins(fields, column_count, scores, excluded, pins, options.empty_score)
   solution = assignment.solve(gains, options.margin)
 
   matching = report(fields, pins, scores, solution)
@@ -449,11 +452,13 @@ fn check_pins(pins: [Pin], fields: [Field], column_count: Size) fails Problem {
   }
 }
 
-// Pinned fields and columns are out of the running, so the solver leaves them all unmatched.
+// Pinned fields and columns are out of the running, so the solver leaves them all unmatched. An
+// excluded pairing is too, but its field and its column may each be matched to another.
 fn gains_around_pins(
   fields: [Field],
   column_count: Size,
   scores: [List<Score>],
+  excluded: [List<Bool>],
   pins: [Pin],
   empty_score: Score,
 ) -> Gains {
@@ -471,7 +476,8 @@ fn gains_around_pins(
   rows = List.filled_by(fields.size, at => {
     is_settled = pinning.is_field_pinned(pins, fields[at].name)
     List.filled_by(column_count, column => {
-      Gain(if is_settled or is_taken[column] { barred } else { scores[at][column] - empty_score })
+      is_barred = is_settled or is_taken[column] or excluded[at][column]
+      Gain(if is_barred { barred } else { scores[at][column] - empty_score })
     })
   })
 

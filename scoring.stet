@@ -14,6 +14,10 @@ pub data Field {
   aliases: List<Text> = [],
   kind: Kind = :text,
   is_required: Bool = false,
+
+  // Headings that the field doesn't take unless a person pins it to one. Each rules out whatever it
+  // would name as an alias, even the field's own name.
+  exclusions: List<Text> = [],
 }
 
 pub type Score = Int where 0 <= it <= 100
@@ -30,9 +34,20 @@ pub spec fn pair_score(field: Field, heading: Text, samples: [Text]) -> Int {
   combined(field.kind, best_wording(Phrase(heading), names_of(field)), fit)
 }
 
-// The heading is the field's name or an alias, or has the same words. Any other is a lookalike.
+// The heading is the field's name or an alias, or has the same words, and isn't excluded. Any other
+// that isn't excluded is a lookalike.
 pub spec fn is_named(field: Field, heading: Text) -> Bool {
   best_wording(Phrase(heading), names_of(field)) >= wording.same_words
+    and not is_excluded(field, heading)
+}
+
+// The heading is one of the field's exclusions, or has the same words.
+pub spec fn is_excluded(field: Field, heading: Text) -> Bool {
+  any exclusion in field.exclusions { excludes(exclusion, heading) }
+}
+
+pub spec fn excludes(exclusion: Text, heading: Text) -> Bool {
+  wording.points(Phrase(heading), Phrase(exclusion)) >= wording.same_words
 }
 
 pub spec fn pair_fit(field: Field, samples: [Text]) -> Fit {
@@ -42,7 +57,12 @@ pub spec fn pair_fit(field: Field, samples: [Text]) -> Fit {
 // What comparing the fields with the columns found. Each list has an item for each field, and each
 // row an item for each column. A memory needs more than the scores, and comparing again to get it
 // would double the time that a match takes.
-pub data Survey { scores: List<List<Score>>, fits: List<List<Fit>>, has_named_column: List<Bool> }
+pub data Survey {
+  scores: List<List<Score>>,
+  fits: List<List<Fit>>,
+  excluded: List<List<Bool>>,
+  has_named_column: List<Bool>,
+}
 
 // The survey says what a memory needs to know of this table.
 pub spec fn Survey.describes(self, fields: [Field], headings: [Text], rows: [List<Text>]) -> Bool {
@@ -98,6 +118,7 @@ pub fn survey(fields: [Field], headings: [Text], rows: [List<Text>]) -> Survey {
   // Reading the cells is the slow part, so fields of one type share it.
   var verdicts_by_kind = Map<Kind, List<Verdict>>()
   var scores = List<List<Score>>(), fits = List<List<Fit>>(), has_named_column = List<Bool>()
+  var excluded = List<List<Bool>>()
   for done, field in fields {
     invariant every kind, known in verdicts_by_kind {
       known.size == headings.size and every column in 0..headings.size {
@@ -127,12 +148,24 @@ pub fn survey(fields: [Field], headings: [Text], rows: [List<Text>]) -> Survey {
     )
     prove are_scores_of(field, headings, rows, row)
 
+    ruled_out = excluded_columns(field, phrases)
+    named =
+      List.filled_by(headings.size, at => wordings[at] >= wording.same_words and not ruled_out[at])
+
     scores.push(row)
     fits.push(verdicts.map(verdict => verdict.fit))
-    has_named_column.push(wordings.any(points => points >= wording.same_words))
+    excluded.push(ruled_out)
+    has_named_column.push(named.has(true))
   }
 
-  Survey { scores, fits, has_named_column }
+  Survey { scores, fits, excluded, has_named_column }
+}
+
+fn excluded_columns(field: Field, headings: [Phrase]) -> List<Bool> {
+  exclusions = field.exclusions.map(exclusion => Phrase(exclusion))
+  headings.map(
+    heading => exclusions.any(each => wording.points(heading, each) >= wording.same_words)
+  )
 }
 
 // A named column's cells may be in a format that isn't recognized. So however badly they fit, it

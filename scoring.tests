@@ -51,3 +51,10 @@ test "a survey says which columns have a fitting cell, and which fields a named 
   expect found.fits == [[:some_fit, :none_fit, :no_cells], [:some_fit, :some_fit, :no_cells]]
   expect found.has_named_column == [false, true]
 }
+
+test "an excluded column keeps its score, but isn't named for its field" {
+  fields = [Field { name: "email", exclusions: ["emails"] }, Field { name: "e-mail" }]
+  found = survey(fields, ["Email", "Work email"], [])
+  expect found.excluded == [[true, false], [false, false]]
+  expect found.has_named_column == [false, true] and found.scores[0] == found.scores[1]
+}
