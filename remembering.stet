@@ -239,6 +239,11 @@ fn Upload.is_named_skip(self, pin: Pin) -> Bool {
   pin is :skip_field(name) and @position_of(name) is some(at) and @survey.has_named_column[at]
 }
 
+// The pin pairs a field with a column whose heading it excludes.
+fn Upload.is_excluded_pair(self, pin: Pin) -> Bool {
+  pin is :pair(name, column) and @position_of(name) is some(at) and @survey.excluded[at][column]
+}
+
 fn Upload.position_of(self, name: Str) -> Size? { @fields.find_where(field => field.name == name) }
 
 // Why a choice wasn't applied. If several hold, it's the first of them.
@@ -249,6 +254,7 @@ pub type Reason =
   | pinned_today
   | cells_changed
   | named_column_appeared
+  | heading_excluded
 
 pub data SetAside { choice: Choice, reason: Reason }
 
@@ -292,6 +298,7 @@ fn Upload.pin_for(self, entry: Entry) -> Pin fails Reason {
   if @has_pin_for(entry.choice) { fail :pinned_today }
   if entry.had_fitting_cell and @fit_of(pin) == :none_fit { fail :cells_changed }
   if not entry.had_named_column and @is_named_skip(pin) { fail :named_column_appeared }
+  if @is_excluded_pair(pin) { fail :heading_excluded }
   pin
 }
 

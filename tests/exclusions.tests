@@ -1,6 +1,6 @@
 // Fields that rule out some headings.
 
-import columnmatch { Candidate, Field, Match, Matching, Options, match_columns }
+import columnmatch { Candidate, Field, Match, Matching, Options, SetAside, match_columns }
 import ./months { Column, Month, addresses }
 
 const email = Field {
@@ -76,4 +76,46 @@ test "an exclusion wins over the field's own name and aliases" {
 test "a pin on an excluded heading is kept" {
   matching = sheet([email], ["Manager Email", "Email"]).matched([:pair("email", 0)])
   expect matching.mapping.get("email") == Match { column: 0, score: 69, is_pinned: true }
+}
+
+test "an exclusion holds beside a remembered choice" {
+  amount = Field { name: "amount", kind: :number, is_required: true }
+  month = sheet([email, amount], ["Manager Email"]).adding("Amount (GBP)", ["10.00", "20.00"])
+  result = month.matched_with(month.remembered([:pair("amount", 1)]))
+  expect result.matching.column_for("amount") == 1 and result.remembered == ["amount"]
+  expect result.matching.missing == ["email"] and result.matching.close_calls == []
+  expect result.set_aside == []
+}
+
+test "a choice of an excluded heading is set aside, even if it was made despite the exclusion" {
+  earlier = sheet([each(excluding([]), email)], ["Manager Email"])
+  memory = earlier.remembered([:pair("email", 0)])
+  month = sheet([email], ["Manager Email", "Work email"])
+
+  result = month.matched_with(memory)
+  expect result.set_aside
+    == [SetAside { choice: :pair("email", "Manager Email"), reason: :heading_excluded }]
+  expect result.matching == month.matched() and result.remembered == []
+
+  pinned = month.matched_with(memory, [:pair("email", 0)])
+  expect pinned.matching.column_for("email") == 0
+  expect pinned.set_aside.map(item => item.reason) == [:pinned_today]
+}
+
+// These are one heading to a memory, but only the first shows where its words end.
+test "a choice is excluded by today's heading, and not by the one that was remembered" {
+  (split, joined) = (sheet([email], ["EmailManager"]), sheet([email], ["EMAILMANAGER"]))
+  expect split.matched_with(joined.remembered([:pair("email", 0)])).matching == unmatched
+  expect joined.matched_with(split.remembered([:pair("email", 0)])).remembered == ["email"]
+}
+
+test "an excluded column neither ends a field's skip, nor keeps a named one from ending it" {
+  field = Field { ..excluding(["email"]), aliases: ["contact"] }
+  month = sheet([field], ["Email", "Work email"])
+  skipped = month.matched_with(month.dropping(0).remembered([:skip_field("email")]))
+  expect skipped.matching == unmatched and skipped.set_aside == []
+
+  ended = month.adding("Contact", addresses).matched_with(month.remembered([:skip_field("email")]))
+  expect ended.set_aside.map(item => item.reason) == [:named_column_appeared]
+  expect ended.matching.column_for("email") == 2
 }

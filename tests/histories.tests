@@ -22,6 +22,8 @@ const known_headings: List<Text> = [
 
 const known_cells: List<Text> = ["ann@example.com", "12", "Leeds", "", "N/A"]
 
+const known_exclusions: List<Text> = ["emails", "work email", "total", ""]
+
 const no_upload = Month { fields: [], columns: [] }
 
 table plain(heading: Str) -> Text {
@@ -36,6 +38,13 @@ table is_named(field: Str, plain_heading: Str) -> Bool {
   "amount" | "Amount" or "Total" => true
   "city"   | "City"              => true
   _        | _                   => false
+}
+
+table excludes(exclusion: Str, plain_heading: Str) -> Bool {
+  "emails"     | "Email" or "E-mail" => true
+  "work email" | "Work email"        => true
+  "total"      | "Total"             => true
+  _            | _                   => false
 }
 
 table fits(kind: Kind, cell: Str) -> Bool {
@@ -65,7 +74,9 @@ fn next_month(edit rng: random.Rng, last: Month) -> Month {
   rng.shuffle(edit headings)
 
   Month {
-    fields: rng.sample(fields, if rng.chance(0.8) { 3 } else { 2 }),
+    fields: rng.sample(fields, if rng.chance(0.8) { 3 } else { 2 }).map(field => {
+      Field { ..field, exclusions: known_exclusions.filter(_ => rng.chance(0.2)) }
+    }),
     columns: headings.map(heading => Column {
       heading,
       cells: List.filled_by(rng.below(4), _ => pick(edit rng, known_cells)),
@@ -107,8 +118,16 @@ fn has_fitting_cell(month: Month, name: Str, heading: Str) -> Bool {
   month.fields.any(field => field.name == name and cells.any(cell => fits(field.kind, cell)))
 }
 
+fn is_excluded(month: Month, name: Str, heading: Str) -> Bool {
+  month.fields.any(field => {
+    field.name == name and field.exclusions.any(exclusion => excludes(exclusion, plain(heading)))
+  })
+}
+
 fn has_named_column(month: Month, name: Str) -> Bool {
-  month.columns.any(column => is_named(name, plain(column.heading)))
+  month.headings().any(heading => {
+    is_named(name, plain(heading)) and not is_excluded(month, name, heading)
+  })
 }
 
 fn is_about(pin: Pin, month: Month, choice: RememberedChoice) -> Bool {
@@ -158,6 +177,10 @@ fn reason_against(past: Past, month: Month, pins: [Pin]) -> Reason? {
       and has_named_column(month, name)
       and not has_named_column(past.month, name) {
     return :named_column_appeared
+  }
+
+  if past.choice is :pair(name, heading) and is_excluded(month, name, heading) {
+    return :heading_excluded
   }
 
   none
