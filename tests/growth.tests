@@ -42,6 +42,7 @@ test "only the names and the headings multiply the work" {
     name: "sku",
     aliases: List.filled_by(sizes.aliases, at => "item {at}"),
     kind: :one_of(List.filled_by(many, at => "SKU-{at}")),
+    exclusions: List.filled_by(sizes.aliases, at => "old item {at}"),
   }
 
   var headings = List.filled(sizes.columns, copy "")

@@ -20,6 +20,21 @@ const known_headings: List<Text> =
 
 const known_cells: List<Text> = ["ann@example.com", "Ann", "12", "2026-01-05", ""]
 
+const known_exclusions: List<Text> = ["email", "email of work", "name", "dates", "qty", "fax", ""]
+
+table excludes(exclusion: Str, heading: Str) -> Bool {
+  "email"         | "Email" or "E-mails" => true
+  "email of work" | "Work email"         => true
+  "name"          | "Name"               => true
+  "dates"         | "Date"               => true
+  "qty"           | "Qty"                => true
+  _               | _                    => false
+}
+
+fn is_excluded(field: Field, heading: Str) -> Bool {
+  field.exclusions.any(exclusion => excludes(exclusion, heading))
+}
+
 data Upload {
   fields: List<Field>,
   headings: List<Text>,
@@ -29,7 +44,10 @@ data Upload {
 }
 
 fn random_upload(edit rng: random.Rng, max_fields: Int, max_columns: Int) -> Upload {
-  fields = rng.sample(known_fields, random_size(edit rng, max_fields))
+  fields = rng.sample(known_fields, random_size(edit rng, max_fields)).map(field => {
+    Field { ..field, exclusions: known_exclusions.filter(_ => rng.chance(0.15)) }
+  })
+
   headings = List.filled_by(random_size(edit rng, max_columns), _ => pick(edit rng, known_headings))
   usual = headings.map(_ => pick(edit rng, known_cells))
   rows = List.filled_by(rng.below(4), _ => {
@@ -104,10 +122,23 @@ fn Upload.keeps_pins(self, choices: [Int?]) -> Bool {
   })
 }
 
-// Returns each assignment that keeps the pins, with its total score.
+// Only a pin gives a field a column whose heading it excludes.
+fn Upload.keeps_exclusions(self, choices: [Int?]) -> Bool {
+  for at, field in @fields {
+    column = choices[at] else continue
+    if is_excluded(field, @headings[column]) and not @pins.has(:pair(field.name, column)) {
+      return false
+    }
+  }
+
+  true
+}
+
+// Returns each assignment that keeps the pins and the exclusions, with its total score.
 fn Upload.scored_assignments(self) -> List<(List<Int?>, Int)> {
   scores = @fields.map(field => List.filled_by(@headings.size, column => @score(field, column)))
-  all_assignments(@fields.size, @headings.size).filter(each => @keeps_pins(each)).map(choices => {
+  all = all_assignments(@fields.size, @headings.size)
+  all.filter(each => @keeps_pins(each) and @keeps_exclusions(each)).map(choices => {
     var total = 0
     for at, choice in choices {
       total += if choice is some(column) { scores[at][column] } else { @options.empty_score }
@@ -239,15 +270,37 @@ test "a lookalike is only confident if each column that's named for its field is
   var rng = random.new(seed)
   upload = Upload { ..random_upload(edit rng, 6, 12), options: Options {} }
   matching = upload.matched()
-  for field, found in matching.mapping {
-    if found.is_pinned or is_named(field, upload.headings[found.column]) { continue }
+  for field in upload.fields {
+    found = matching.mapping.get(field.name) else continue
+    if found.is_pinned or is_named(field.name, upload.headings[found.column]) { continue }
     for column, heading in upload.headings {
-      expect not is_named(field, heading)
+      expect not is_named(field.name, heading)
+        or is_excluded(field, heading)
         or upload.pins.has(:skip_column(column))
         or matching.mapping.any((_, other) => other.column == column)
         or matching.close_calls.any(call => call.suggestion == column)
     }
   }
+}
+
+fn Upload.keeping_exclusions(take self, is_kept: fn(Text) -> Bool) -> Upload {
+  for edit field in @fields { field.exclusions.retain(is_kept) }
+  self
+}
+
+test "an exclusion that excludes none of the headings changes nothing" (seed: Int) {
+  var rng = random.new(seed)
+  upload = random_upload(edit rng, 6, 12)
+  trimmed =
+    upload.keeping_exclusions(each => upload.headings.any(heading => excludes(each, heading)))
+  expect trimmed.matched() == upload.matched()
+}
+
+test "exclusions change the result of many random uploads, and leave many alone" {
+  var rng = random.new(1)
+  uploads = List.filled_by(200, _ => random_upload(edit rng, 4, 5))
+  changed = uploads.count(each => each.matched() != each.keeping_exclusions(_ => false).matched())
+  expect 20 <= changed <= 100
 }
 
 test "the random uploads have confident matches, close calls and pins together" {
