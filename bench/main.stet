@@ -36,6 +36,22 @@ fn time_table(field_count: Size, column_count: Size, row_count: Size) {
   )
 }
 
+// An exclusion should cost about as much as an alias. Each field excludes the next one's heading.
+fn time_exclusions(field_count: Size, column_count: Size) {
+  (plain, headings, rows) = sample_table(field_count, column_count, 100)
+  fields = List.filled_by(field_count, at => {
+    Field { ..plain[at], exclusions: ["survey answer {at + 1}"] }
+  })
+
+  start = Clock.monotonic()
+  matching = match_columns(fields, headings, rows)
+  elapsed = Clock.monotonic() - start
+  Console.print(
+    "{field_count} fields with an exclusion each, {column_count} columns: "
+      + "{matching.mapping.size} matched in {elapsed.ms()} ms"
+  )
+}
+
 // A memory should cost little more than the pins that it was made from.
 fn time_memory(label: Str, pins: [Pin]) {
   (fields, headings, rows) = sample_table(pins.size, pins.size, 100)
@@ -59,6 +75,7 @@ fn main() {
   time_table(100, 16_384, 100)  // As wide as an Excel sheet can be.
   time_table(1_000, 1_000, 100)
   time_table(10_000, 50, 100)
+  time_exclusions(1_000, 1_000)
   time_memory("pairs", List.filled_by(1_000, at => Pin.pair("survey_answer_{at}", at)))
   time_memory("skipped fields", List.filled_by(1_000, at => Pin.skip_field("survey_answer_{at}")))
   time_memory("skipped columns", List.filled_by(1_000, at => Pin.skip_column(at)))
