@@ -115,6 +115,7 @@ pub fn match_columns(
     fields,
     column_count: headings.size,
     scores: scoring.survey(fields, headings, rows).scores,
+    excluded: scoring.survey(fields, headings, rows).excluded,
     pins,
     options,
   }
@@ -137,6 +138,8 @@ pub fn match_columns(
   claim if succeeds {
     every name, found in result.mapping { found.is_pinned == pins.has(:pair(name, found.column)) }
   }
+
+  claim if succeeds { keeps_exclusions(result, fields, headings, pins) }
 
   // A required field is missing exactly if it has no column.
   claim if succeeds {
@@ -259,6 +262,9 @@ pub fn match_with_memory(
     feeds_each_column_once(result.matching.mapping, headings.size)
   }
 
+  // Only today's pins get past an exclusion, and a remembered choice doesn't.
+  claim if succeeds { keeps_exclusions(result.matching, fields, headings, pins) }
+
   // Each choice is either set aside for the first reason that holds, or is one of the applied pins.
   // Apart from its marks, the result is what those would give if they were passed as pins.
   claim if succeeds {
@@ -340,11 +346,12 @@ fn match_scored(
   pins: [Pin],
   options: Options,
 ) -> Matching {
-  spec contest = Contest { fields, column_count, scores, pins, options }
+  spec contest = Contest { fields, column_count, scores, excluded, pins, options }
 
   proved require are_names_distinct(fields), can_keep(pins, fields, column_count)
   proved require is_within_limits(fields.size, column_count)
   proved require scores.size == fields.size and every row in scores { row.size == column_count }
+  proved require excluded.size == fields.size and every row in excluded { row.size == column_count }
 
   gains = gains_around_pins(fields, column_count, scores, excluded, pins, options.empty_score)
   solution = assignment.solve(gains, options.margin)
@@ -355,6 +362,7 @@ fn match_scored(
   proof matches_are_strong(contest, gains, solution, matching)
   proof close_calls_are_real(contest, gains, solution, matching)
   proof suggestions_are_best(contest, gains, solution, matching)
+  proof exclusions_are_kept(contest, gains, solution, matching)
   proof free_columns_are_far_behind(contest, gains, solution, matching)
   matching
 }
@@ -464,11 +472,13 @@ fn gains_around_pins(
 ) -> Gains {
   proved require is_within_limits(fields.size, column_count)
   proved require scores.size == fields.size and every row in scores { row.size == column_count }
+  proved require excluded.size == fields.size and every row in excluded { row.size == column_count }
   claim result.column_count == column_count and result.rows.size == fields.size
   claim every at, field in fields {
     every column in 0..column_count {
       is_pinned = any pin in pins { pin.field() == field.name or pin.column() == column }
-      result.rows[at][column] == if is_pinned { barred } else { scores[at][column] - empty_score }
+      result.rows[at][column]
+        == if is_pinned or excluded[at][column] { barred } else { scores[at][column] - empty_score }
     }
   }
 

@@ -35,8 +35,10 @@ pub spec fn Upload.is_of(
 // The survey is the table's size, the fields' names differ, and the pins can all be kept.
 pub spec fn Upload.is_sound(self) -> Bool {
   @survey.fits.size == @fields.size
+    and @survey.excluded.size == @fields.size
     and @survey.has_named_column.size == @fields.size
     and (every row in @survey.fits { row.size == @headings.size })
+    and (every row in @survey.excluded { row.size == @headings.size })
     and (every at, field in @fields {
       every earlier in 0..at { @fields[earlier].name != field.name }
     })
@@ -97,6 +99,18 @@ pub spec fn Upload.skips_named(self, choice: Choice) -> Bool {
   }
 }
 
+// The choice pairs a field with a column whose heading it excludes.
+pub spec fn Upload.pairs_excluded(self, choice: Choice) -> Bool {
+  opaque
+  choice is :pair(name, heading) and any at, field in @fields {
+    field.name == name
+      and at < @survey.excluded.size
+      and any column, is_excluded in @survey.excluded[at] {
+        @is_headed(column, heading) and is_excluded
+      }
+  }
+}
+
 pub spec fn Upload.is_memorable(self, pin: Pin) -> Bool {
   if pin.column() is some(column) {
     0 <= column < @headings.size
@@ -138,6 +152,7 @@ pub spec fn Upload.reason_against(self, entry: Entry) -> Reason? {
   if @has_pin_about(choice) { return :pinned_today }
   if entry.had_fitting_cell and @has_fit(choice, :none_fit) { return :cells_changed }
   if not entry.had_named_column and @skips_named(choice) { return :named_column_appeared }
+  if @pairs_excluded(choice) { return :heading_excluded }
   none
 }
 
@@ -189,6 +204,17 @@ pub spec fn Upload.has_room_for(self, pins: [Pin]) -> Bool {
       and (if pin.column() is some(column) { 0 <= column < @headings.size })
       and (every other in @pins { are_apart(pin, other) })
       and every earlier in 0..at { are_apart(pin, pins[earlier]) }
+  }
+}
+
+// The pin doesn't pair a field with a column whose heading it excludes.
+pub spec fn Upload.admits(self, pin: Pin) -> Bool {
+  if pin is :pair(name, column) {
+    every at, field in @fields {
+      if field.name == name and at < @survey.excluded.size {
+        @survey.excluded[at].get(column) != true
+      }
+    }
   }
 }
 

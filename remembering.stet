@@ -241,6 +241,14 @@ fn Upload.is_named_skip(self, pin: Pin) -> Bool {
 
 // The pin pairs a field with a column whose heading it excludes.
 fn Upload.is_excluded_pair(self, pin: Pin) -> Bool {
+  proved require @is_sound(), if pin is :pair(_, column) { 0 <= column < @headings.size }
+  claim result == not @admits(pin)
+  claim every choice: Choice {
+    if @stands_for(pin, choice) and @reason_not_found(choice) is none {
+      result == @pairs_excluded(choice)
+    }
+  }
+
   pin is :pair(name, column) and @position_of(name) is some(at) and @survey.excluded[at][column]
 }
 
@@ -266,6 +274,7 @@ internal fn Upload.recall(self, memory: Memory) -> Recalled {
   proved require @is_sound()
   claim @recalls(memory, result.pins, result.set_aside)
   claim @has_room_for(result.pins)
+  claim every pin in result.pins { @admits(pin) }
 
   var pins = List<Pin>(), set_aside = List<SetAside>()
   for done, entry in memory.entries {
@@ -293,6 +302,7 @@ fn Upload.pin_for(self, entry: Entry) -> Pin fails Reason {
   }
 
   claim if succeeds { @has_room_for([result]) }
+  claim if succeeds { @admits(result) }
 
   pin = @located(entry.choice)
   if @has_pin_for(entry.choice) { fail :pinned_today }

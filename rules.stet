@@ -8,17 +8,28 @@ pub spec data Contest {
   fields: List<Field>,
   column_count: Int,
   scores: List<List<Score>>,
+  excluded: List<List<Bool>>,
   pins: List<Pin>,
   options: Options,
 }
 
-// The assignment uses no column twice, and keeps every pin.
+// The assignment uses no column twice, keeps every pin, and has no excluded pairing that isn't
+// pinned.
 pub spec fn Contest.allows(self, choices: [Choice]) -> Bool {
   choices.size == @fields.size
     and assignment.are_distinct_columns(choices, @column_count)
     and every at, choice in choices {
       every pin in @pins { permits(pin, @fields[at].name, choice) }
     }
+    and every at, choice in choices {
+      if choice is some(column) and @excludes(at, column) {
+        @pins.has(:pair(@fields[at].name, column))
+      }
+    }
+}
+
+pub spec fn Contest.excludes(self, at: Int, column: Int) -> Bool {
+  0 <= at < @excluded.size and 0 <= column < @excluded[at].size and @excluded[at][column]
 }
 
 pub spec fn permits(pin: Pin, field: Text, choice: Choice) -> Bool {
@@ -153,6 +164,31 @@ pub spec fn feeds_each_column_once(mapping: Map<Text, Match>, column_count: Int)
     0 <= found.column < column_count
       and every other_name, other in mapping { other_name == name or other.column != found.column }
   }
+}
+
+// No field is offered a column whose heading it excludes, or has one unless a pin pairs them.
+pub spec fn keeps_exclusions(
+  matching: Matching,
+  fields: [Field],
+  headings: [Text],
+  pins: [Pin],
+) -> Bool {
+  every field in fields {
+    every column, heading in headings {
+      if scoring.is_excluded(field, heading) { keeps_apart(matching, field.name, column, pins) }
+    }
+  }
+}
+
+pub spec fn keeps_apart(matching: Matching, field: Text, column: Int, pins: [Pin]) -> Bool {
+  (if matching.mapping.get(field) is some(found) and found.column == column {
+    pins.has(:pair(field, found.column))
+  })
+    and every call in matching.close_calls {
+      if call.field == field {
+        call.suggestion != column and every each in call.candidates { each.column != column }
+      }
+    }
 }
 
 // The column isn't skipped, isn't in the mapping, and isn't the suggestion for another field.

@@ -67,9 +67,11 @@ pub data Survey {
 // The survey says what a memory needs to know of this table.
 pub spec fn Survey.describes(self, fields: [Field], headings: [Text], rows: [List<Text>]) -> Bool {
   @fits.size == fields.size
+    and @excluded.size == fields.size
     and @has_named_column.size == fields.size
     and every at, field in fields {
       are_fits_of(field, headings.size, rows, @fits[at])
+        and are_excluded_by(field, headings, @excluded[at])
         and @has_named_column[at] == any heading in headings { is_named(field, heading) }
     }
 }
@@ -79,13 +81,18 @@ spec fn are_fits_of(field: Field, column_count: Int, rows: [List<Text>], fits: [
     and every column, fit in fits { fit == pair_fit(field, cells.samples(rows, column)) }
 }
 
+spec fn are_excluded_by(field: Field, headings: [Text], excluded: [Bool]) -> Bool {
+  excluded.size == headings.size
+    and every column, heading in headings { excluded[column] == is_excluded(field, heading) }
+}
+
 spec fn are_scores_of(field: Field, headings: [Text], rows: [List<Text>], scores: [Score]) -> Bool {
   scores.size == headings.size and every column, heading in headings {
     scores[column] == pair_score(field, heading, cells.samples(rows, column))
       and if is_named(field, heading) {
         scores[column] >= best_lookalike(field.kind) - default_margin
       } else {
-        scores[column] <= best_lookalike(field.kind)
+        is_excluded(field, heading) or scores[column] <= best_lookalike(field.kind)
       }
   }
 }
@@ -93,6 +100,8 @@ spec fn are_scores_of(field: Field, headings: [Text], rows: [List<Text>], scores
 pub fn survey(fields: [Field], headings: [Text], rows: [List<Text>]) -> Survey {
   claim result.scores.size == fields.size
     and every row in result.scores { row.size == headings.size }
+  claim result.excluded.size == fields.size
+    and every row in result.excluded { row.size == headings.size }
   claim terminates
   claim result.describes(fields, headings, rows)
   claim every at, field in fields {
@@ -107,7 +116,7 @@ pub fn survey(fields: [Field], headings: [Text], rows: [List<Text>]) -> Survey {
       if is_named(field, heading) {
         result.scores[at][column] >= best_lookalike(field.kind) - default_margin
       } else {
-        result.scores[at][column] <= best_lookalike(field.kind)
+        is_excluded(field, heading) or result.scores[at][column] <= best_lookalike(field.kind)
       }
     }
   }
@@ -131,6 +140,8 @@ pub fn survey(fields: [Field], headings: [Text], rows: [List<Text>]) -> Survey {
     invariant every at in 0..done { are_scores_of(fields[at], headings, rows, scores[at]) }
     invariant fits.size == done
       and every at in 0..done { are_fits_of(fields[at], headings.size, rows, fits[at]) }
+    invariant excluded.size == done
+      and every at in 0..done { are_excluded_by(fields[at], headings, excluded[at]) }
     invariant has_named_column.size == done and every at in 0..done {
       has_named_column[at] == any heading in headings { is_named(fields[at], heading) }
     }

@@ -144,7 +144,7 @@ spec fn Contest.has_gains(self, gains: Gains) -> Bool {
     and (every row in @scores { row.size == @column_count })
     and every at in 0..@fields.size {
       every column in 0..@column_count {
-        is_barred = @is_field_pinned(at) or @is_column_pinned(column)
+        is_barred = @is_field_pinned(at) or @is_column_pinned(column) or @excludes(at, column)
         gains.rows[at][column]
           == if is_barred { barred } else { @scores[at][column] - @options.empty_score }
       }
@@ -443,13 +443,29 @@ proof fn matches_are_strong(
   }
 }
 
-// If the field has a confident match and the column is free, the match is more than the margin
-// ahead.
+// A barred pairing loses more than any margin, so it's neither chosen nor a contender.
+proof fn exclusions_are_kept(
+  contest: Contest,
+  gains: Gains,
+  solution: Solution,
+  matching: Matching,
+) {
+  require contest.is_solved(gains, solution), contest.is_reported(solution, matching)
+  claim every at, field in contest.fields {
+    every column in 0..contest.column_count {
+      if contest.excludes(at, column) { keeps_apart(matching, field.name, column, contest.pins) }
+    }
+  }
+}
+
+// If the field has a confident match and the column is free and not excluded, the match is more
+// than the margin ahead.
 spec fn Contest.outscores_if_free(self, matching: Matching, at: Int, column: Int) -> Bool {
   require 0 <= at < @fields.size
 
   if matching.mapping.get(@fields[at].name) is some(found)
       and not found.is_pinned
+      and not @excludes(at, column)
       and is_free_for(@fields[at].name, column, @pins, matching) {
     @score(at, found.column) - @score(at, column) > @options.margin
   }
@@ -471,6 +487,7 @@ proof fn free_column_is_far_behind(
   name = contest.fields[at].name
   if matching.mapping.get(name) is some(found)
       and not found.is_pinned
+      and not contest.excludes(at, column)
       and is_free_for(name, column, contest.pins, matching) {
     prove not contest.is_column_pinned(column) by {
       mapping_is_agreed(contest, gains, solution, matching)

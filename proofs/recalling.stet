@@ -24,6 +24,15 @@ spec fn are_twin_uploads(
         and second.survey.fits[at].size == order.size
         and every to, from in order { second.survey.fits[at][to] == first.survey.fits[at][from] }
     }
+    and first.survey.excluded.size == first.fields.size
+    and second.survey.excluded.size == first.fields.size
+    and every at in 0..first.fields.size {
+      first.survey.excluded[at].size == order.size
+        and second.survey.excluded[at].size == order.size
+        and every to, from in order {
+          second.survey.excluded[at][to] == first.survey.excluded[at][from]
+        }
+    }
 }
 
 proof fn uploads_are_twins(
@@ -86,6 +95,7 @@ proof fn facts_carry_over(
   claim if second.has_pin_about(choice) { first.has_pin_about(choice) }
   claim if second.has_fit(choice, :none_fit) { first.has_fit(choice, :none_fit) }
   claim if second.skips_named(choice) { first.skips_named(choice) }
+  claim if second.pairs_excluded(choice) { first.pairs_excluded(choice) }
   claim if choice.field() is some(name) and second.declares(name) { first.declares(name) }
 }
 

@@ -1,6 +1,6 @@
-// Why the order of the columns doesn't matter. Scores move with their columns, so each assignment
-// has a twin in the shuffled table with the same total. And match_columns's claims say what it
-// returns in terms of those totals alone.
+// Why the order of the columns doesn't matter. Scores and exclusions move with their columns, so
+// each assignment has a twin in the shuffled table with the same total. And match_columns's claims
+// say what it returns in terms of those totals alone.
 
 part of proved
 
@@ -25,6 +25,7 @@ spec fn Upload.contest(self, fields: [Field], options: Options) -> Contest {
     fields,
     column_count: @headings.size,
     scores: scoring.survey(fields, @headings, @rows).scores,
+    excluded: scoring.survey(fields, @headings, @rows).excluded,
     pins: @pins,
     options,
   }
@@ -41,6 +42,9 @@ spec fn are_twins(first: Contest, second: Contest, order: [Int], inverse: [Int])
     and are_moved_pins(first.pins, second.pins, order)
     and every at in 0..first.fields.size {
       every to, from in order { second.score(at, to) == first.score(at, from) }
+    }
+    and every at in 0..first.fields.size {
+      every to, from in order { second.excludes(at, to) == first.excludes(at, from) }
     }
 }
 
