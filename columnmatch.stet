@@ -5,7 +5,7 @@ pub module
 
 must only panic explicitly
 
-part rules, proofs/columnmatch
+part rules, proofs/columnmatch, proofs/reporting
 
 import ./assignment { Choice, Contender, Gain, Gains, Solution, max_columns, max_fields }
 import ./cells
@@ -372,11 +372,15 @@ fn report(fields: [Field], pins: [Pin], scores: [List<Score>], solution: Solutio
   claim reports_matches(fields, pins, scores, solution, fields.size, result.mapping)
   claim reports_close_calls(fields, pins, scores, solution, fields.size, result.close_calls)
   claim result.missing == missing_fields(fields, result.mapping)
+  claim result.mapping.keys() == matched_names(fields, pins, scores, solution, fields.size)
+  claim result.close_calls == listed_calls(fields, pins, scores, solution, fields.size)
 
   var mapping = Map<Text, Match>(), close_calls = List<CloseCall>()
   for at, field in fields {
     invariant reports_matches(fields, pins, scores, solution, at, mapping)
     invariant reports_close_calls(fields, pins, scores, solution, at, close_calls)
+    invariant mapping.keys() == matched_names(fields, pins, scores, solution, at)
+    invariant close_calls == listed_calls(fields, pins, scores, solution, at)
 
     (choice, contenders) = (solution.best[at], solution.contenders[at])
     if settled_match(field.name, pins, choice, contenders, scores[at]) is some(found) {
@@ -515,6 +519,7 @@ fn close_call(
 }
 
 fn missing_fields(fields: [Field], mapping: Map<Text, Match>) -> List<Text> {
+  claim result == missing_names(fields, mapping.keys())
   claim every name in result {
     any field in fields { field.name == name and field.is_required } and not mapping.has(name)
   }

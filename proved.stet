@@ -1,7 +1,7 @@
-// The rules that compare two calls: shuffling the columns changes no confident match, and a memory
-// that's saved is read back.
+// The rules that compare two calls: shuffling the columns changes no confident match, an exclusion
+// that excludes no heading changes nothing, and a memory that's saved is read back.
 
-part proofs/shuffling, proofs/recalling
+part proofs/shuffling, proofs/recalling, proofs/excluding
 
 import ./assignment { Choice }
 import ./cells
@@ -135,6 +135,24 @@ pub proof fn shuffling_changes_no_choice(
   }
 }
 
+pub proof fn idle_exclusions_change_nothing(
+  fields: [Field],
+  others: [Field],
+  upload: Upload,
+  options: Options,
+) {
+  require differ_by_idle_exclusions(fields, others, upload.headings)
+  claim if match_columns(fields, upload.headings, upload.rows, upload.pins, options) returns before
+      and match_columns(others, upload.headings, upload.rows, upload.pins, options) returns after {
+    before == after and before.mapping.keys() == after.mapping.keys()
+  }
+
+  surveys_are_alike(fields, others, upload.headings, upload.rows)
+  columnmatch.same_survey_gives_same_matching(
+    fields, others, upload.headings, upload.rows, upload.pins, options,
+  )
+}
+
 pub proof fn memory_is_read_back(memory: Memory) {
   claim Memory.from_text(memory.to_text()) == memory
 }
@@ -154,6 +172,19 @@ pub proof fn rotation_is_a_shuffle(a: Text, b: Text, c: Text, cell: Text) {
     },
     [1, 2, 0],
   )
+}
+
+// `others` are the same fields, perhaps with more exclusions, but none that excludes a heading.
+pub spec fn differ_by_idle_exclusions(fields: [Field], others: [Field], headings: [Text]) -> Bool {
+  others.size == fields.size and every at, field in fields {
+    other = others[at]
+    other == Field { ..field, exclusions: other.exclusions }
+      and (every exclusion in field.exclusions { other.exclusions.has(exclusion) })
+      and every exclusion in other.exclusions {
+        field.exclusions.has(exclusion)
+          or every heading in headings { not scoring.excludes(exclusion, heading) }
+      }
+  }
 }
 
 // Column `order[i]` has moved to position i, and its heading, cells and pins have moved with it.

@@ -254,6 +254,24 @@ test "shuffling the columns changes no applied choice, and no match" (seed: Int)
     == before.matching.mapping.map((field, found) => "{field}={found.column}")
 }
 
+test "with a memory too, an exclusion that excludes none of the headings changes nothing" (
+  seed: Int,
+) {
+  var rng = random.new(seed)
+  (memory, month) = random_run(edit rng)
+  pins = random_pins(edit rng, month)
+  fields = month.fields.map(field => {
+    exclusions = field.exclusions.filter(
+      each => month.headings().any(heading => excludes(each, plain(heading)))
+    )
+    Field { ..field, exclusions }
+  })
+
+  trimmed = Month { ..month, fields }
+  expect trimmed.matched_with(memory, pins) == month.matched_with(memory, pins)
+  expect trimmed.remembered(pins, memory) == month.remembered(pins, memory)
+}
+
 test "the random uploads have remembered matches, and meet every reason" {
   var rng = random.new(1)
   results = List.filled_by(1_000, _ => {
