@@ -34,11 +34,13 @@ pub spec fn pair_score(field: Field, heading: Text, samples: [Text]) -> Int {
   combined(field.kind, best_wording(Phrase(heading), names_of(field)), fit)
 }
 
-// The heading is the field's name or an alias, or has the same words, and isn't excluded. Any other
-// that isn't excluded is a lookalike.
-pub spec fn is_named(field: Field, heading: Text) -> Bool {
+// The heading is the field's name or an alias, or has the same words. Any other is a lookalike.
+pub spec fn reads_as_name(field: Field, heading: Text) -> Bool {
   best_wording(Phrase(heading), names_of(field)) >= wording.same_words
-    and not is_excluded(field, heading)
+}
+
+pub spec fn is_named(field: Field, heading: Text) -> Bool {
+  reads_as_name(field, heading) and not is_excluded(field, heading)
 }
 
 // The heading is one of the field's exclusions, or has the same words.
@@ -89,10 +91,10 @@ spec fn are_excluded_by(field: Field, headings: [Text], excluded: [Bool]) -> Boo
 spec fn are_scores_of(field: Field, headings: [Text], rows: [List<Text>], scores: [Score]) -> Bool {
   scores.size == headings.size and every column, heading in headings {
     scores[column] == pair_score(field, heading, cells.samples(rows, column))
-      and if is_named(field, heading) {
+      and if reads_as_name(field, heading) {
         scores[column] >= best_lookalike(field.kind) - default_margin
       } else {
-        is_excluded(field, heading) or scores[column] <= best_lookalike(field.kind)
+        scores[column] <= best_lookalike(field.kind)
       }
   }
 }
@@ -113,21 +115,24 @@ pub fn survey(fields: [Field], headings: [Text], rows: [List<Text>]) -> Survey {
   // No lookalike is more than the default margin ahead of a named column, whatever their cells.
   claim every at, field in fields {
     every column, heading in headings {
-      if is_named(field, heading) {
+      if reads_as_name(field, heading) {
         result.scores[at][column] >= best_lookalike(field.kind) - default_margin
       } else {
-        is_excluded(field, heading) or result.scores[at][column] <= best_lookalike(field.kind)
+        result.scores[at][column] <= best_lookalike(field.kind)
       }
     }
   }
 
   phrases = headings.map(heading => Phrase(heading))
   samples = cells.samples_by_column(rows, headings.size)
+  excluded = fields.map(field => excluded_columns(field, phrases))
+
+  // This keeps the search short, here and in a user's program that proves it again.
+  prove every at, field in fields { are_excluded_by(field, headings, excluded[at]) }
 
   // Reading the cells is the slow part, so fields of one type share it.
   var verdicts_by_kind = Map<Kind, List<Verdict>>()
   var scores = List<List<Score>>(), fits = List<List<Fit>>(), has_named_column = List<Bool>()
-  var excluded = List<List<Bool>>()
   for done, field in fields {
     invariant every kind, known in verdicts_by_kind {
       known.size == headings.size and every column in 0..headings.size {
@@ -140,8 +145,6 @@ pub fn survey(fields: [Field], headings: [Text], rows: [List<Text>]) -> Survey {
     invariant every at in 0..done { are_scores_of(fields[at], headings, rows, scores[at]) }
     invariant fits.size == done
       and every at in 0..done { are_fits_of(fields[at], headings.size, rows, fits[at]) }
-    invariant excluded.size == done
-      and every at in 0..done { are_excluded_by(fields[at], headings, excluded[at]) }
     invariant has_named_column.size == done and every at in 0..done {
       has_named_column[at] == any heading in headings { is_named(fields[at], heading) }
     }
@@ -159,13 +162,14 @@ pub fn survey(fields: [Field], headings: [Text], rows: [List<Text>]) -> Survey {
     )
     prove are_scores_of(field, headings, rows, row)
 
-    ruled_out = excluded_columns(field, phrases)
-    named =
-      List.filled_by(headings.size, at => wordings[at] >= wording.same_words and not ruled_out[at])
+    named = List.filled_by(
+      headings.size,
+      at => wordings[at] >= wording.same_words and not excluded[done][at],
+    )
+    prove every column, heading in headings { named[column] == is_named(field, heading) }
 
     scores.push(row)
     fits.push(verdicts.map(verdict => verdict.fit))
-    excluded.push(ruled_out)
     has_named_column.push(named.has(true))
   }
 
@@ -173,6 +177,12 @@ pub fn survey(fields: [Field], headings: [Text], rows: [List<Text>]) -> Survey {
 }
 
 fn excluded_columns(field: Field, headings: [Phrase]) -> List<Bool> {
+  claim result.size == headings.size and every column, heading in headings {
+    result[column] == any exclusion in field.exclusions {
+      wording.points(heading, Phrase(exclusion)) >= wording.same_words
+    }
+  }
+
   exclusions = field.exclusions.map(exclusion => Phrase(exclusion))
   headings.map(
     heading => exclusions.any(each => wording.points(heading, each) >= wording.same_words)
