@@ -11,11 +11,11 @@ import acme/columnmatch { Field, match_columns }
 fn main() {
   fields: List<Field> = [
     Field { name: "last_name", aliases: ["surname"], is_required: true },
-    Field { name: "email", kind: :email, is_required: true },
+    Field { name: "email", kind: :email, is_required: true, exclusions: ["manager email"] },
   ]
 
-  headings: List<Text> = ["Work E-mail", "SURNAME", "Home E-mail"]
-  rows: List<List<Text>> = [["ann@example.com", "Lee", "ann@example.org"]]
+  headings: List<Text> = ["Work E-mail", "SURNAME", "Home E-mail", "Manager Email"]
+  rows: List<List<Text>> = [["ann@example.com", "Lee", "ann@example.org", "bo@example.com"]]
 
   first = match_columns(fields, headings, rows)
   Console.print("{first.mapping.keys()}")  // ["last_name"]
@@ -42,7 +42,7 @@ column is always its position among the headings, from 0.
 
 | You pass | |
 |-|-|
-| `Field` | A `name`, and optionally `aliases`, `is_required` and a `kind`: `:text` (the default), `:integer`, `:number`, `:boolean`, `:date`, `:email`, `:phone`, `:url` or `:one_of(values)`. |
+| `Field` | A `name`, and optionally `aliases`, `exclusions`, `is_required` and a `kind`: `:text` (the default), `:integer`, `:number`, `:boolean`, `:date`, `:email`, `:phone`, `:url` or `:one_of(values)`. |
 | `Pin` | `:pair(field, column)`, `:skip_field(field)` or `:skip_column(column)`. |
 | `Options` | `empty_score` (50) is what a column has to beat. `margin` (10) is how near "nearly as well" is. |
 
@@ -55,6 +55,21 @@ column is always its position among the headings, from 0.
 It fails with a `Problem` if two fields share a name, if a pin names a field or a column that isn't
 there, or if two pins contradict each other. It also refuses more than 2^30 columns or about 43
 million fields, though memory would usually run out first.
+
+## Excluding headings
+
+A field's `exclusions` are headings that it shouldn't take. Above, `email` has
+`exclusions: ["manager email"]`, so it isn't given or offered "Manager Email", even if that's the only
+column. It's matched among the other columns as usual, and other fields can still take that one.
+- A heading is *excluded* if an exclusion, taken as an alias, would make its column *named* for the field
+  (see below). So "MANAGER_EMAIL" and "Emails of the manager" are excluded too. A blank exclusion excludes
+  nothing.
+- An exclusion wins over the field's own name and aliases, and the column then isn't named for the field.
+- No score, option or memory gets past an exclusion. **A pin does,** since a person's pin is never
+  overridden, but only for that upload. A remembered choice of an excluded heading is set aside.
+
+The limit is that a heading that merely resembles an exclusion isn't excluded. "Line manager email" or
+"Mgr email" can still be a confident match for `email`, so list each one that you know of.
 
 ## Remembering a customer's choices
 
@@ -144,6 +159,7 @@ a match would.
 | `:pinned_today` | One of today's pins is about its field or its column, even a pin that agrees. |
 | `:cells_changed` | It's a pair, and some cells fitted the field's kind when it was chosen. Now there are cells, and none fits. Blanks don't count. |
 | `:named_column_appeared` | It skips a field, and a column is now *named* for that field (see below), though none was when it was chosen. |
+| `:heading_excluded` | It's a pair, and its field excludes the column's heading, as that's written today. |
 
 A newly named column ends a field's skip even if that column is spoken for, as when it's pinned to
 another field. The field may then take a lookalike. Skipping the field again settles it.
@@ -177,8 +193,9 @@ different words have traded sides of it. So "EUR to USD" isn't `usd_to_eur`, but
 | Half fit | 10 |
 | None fit | 0 |
 
-A column is *named* for a field if its heading is in the top two rows of the first table. With any
-lesser heading it's a *lookalike*. The points from the two tables are added, and then adjusted:
+A column is *named* for a field if its heading is in the top two rows of the first table, and isn't
+excluded. With any lesser heading it's a *lookalike*. The points from the two tables are added, and then
+adjusted:
 
 | The pairing | Its score |
 |-|-|
@@ -186,9 +203,9 @@ lesser heading it's a *lookalike*. The points from the two tables are added, and
 | A named column, for an integer, a number or a boolean | At least 52 |
 | A lookalike | Points above 66 count a quarter, rounded up, so at most 70 |
 
-The package finds the assignment with the highest total around the pins. A match is confident if every
-assignment without it is more than 10 points behind. That includes leaving the field empty, so a
-confident match scores over 60.
+The package finds the assignment with the highest total around the pins and the exclusions. A match is
+confident if every assignment without it is more than 10 points behind. That includes leaving the field
+empty, so a confident match scores over 60.
 
 So with the default options, a lookalike is never more than 10 points ahead of a named column. If
 "Order date" holds serial day numbers and "Previous order date" holds dates, `order_date` is left open,
@@ -197,7 +214,7 @@ has cells and none of them fits.
 
 Scores are a guess from spelling, and know nothing of meaning. These are among their limits:
 - A lone lookalike may be confident. With no "Email" beside it, a column of addresses headed "Manager
-  email" is a confident match for `email`.
+  email" is a confident match for `email`, unless you exclude it.
 - A dash is never a minus, and "no" is never a denial. So "Day -1" matches `day_1`, and "No phone" a
   text named `phone_number`.
 - The order of words goes unnoticed in a heading such as "EUR/USD", which has no "to" or "per". It's a
@@ -210,16 +227,22 @@ On one core, 30 fields, 50 columns and 100 rows take a few milliseconds. 1,000 f
 columns take about two seconds, as do 100 fields and 16,384 columns. 10,000 fields and 50 columns take
 about half a second ([bench/main.stet](bench/main.stet)). A match with a memory of 1,000 choices takes
 about as long as one with 1,000 pins. `remember` scores the table as a match does, but does no search.
+An exclusion costs about as much as an alias.
 
 ## What's proved
 
 The claims are on the three calls and in [proved.stet](proved.stet). [rules.stet](rules.stet) and
-[memory_rules.stet](memory_rules.stet) define their terms. Here an assignment is one that keeps the pins
-and uses no column twice. It's *near* if its total score is within the margin of the best.
+[memory_rules.stet](memory_rules.stet) define their terms. Here an assignment is one that keeps the pins,
+uses no column twice, and has no excluded pairing that isn't pinned. It's *near* if its total score is
+within the margin of the best.
 
 These hold for every input, whenever `match_columns` returns a matching:
 - The mapping has only your fields, and no column in it feeds two of them.
 - The mapping keeps every pin, and marks just the pinned matches as pinned.
+- A column whose heading a field excludes is never its candidate or its suggestion, and is only its match
+  if a pin pairs them. Which headings an exclusion excludes is only tested.
+- Adding or removing exclusions that exclude none of the headings changes nothing in the matching, not
+  even its order or its suggestions.
 - A field has a column exactly if every near assignment gives it that column.
 - A field has a close call exactly if the near assignments disagree about it. Its candidates are just
   the columns that they give it, each with its exact shortfall, least first.
@@ -241,12 +264,13 @@ It's also proved that:
 - The call ends, and can panic only if the search fails its check. Scoring a heading or a cell can't
   panic at all.
 
-These are proved of a memory. Which headings are the same, blank or named, and which cells fit, is only
-tested.
+These are proved of a memory. Which headings are the same, blank, named or excluded, and which cells fit,
+is only tested.
 - Each choice is either applied, or listed as set aside with the first reason that holds, in the
   memory's order. Apart from its marks, the result is what `match_columns` gives with the applied choices
   as pins on today's columns. Just their matches are marked as remembered, and they aren't marked as pinned.
-- No memory overrides a pin, or has a column feed two fields.
+- No memory overrides a pin, has a column feed two fields, or has a field given or offered a column whose
+  heading it excludes.
 - Shuffling the columns changes no match, no mark, and nothing that's set aside.
 - `remember` keeps just the earlier choices that no pin is about, unchanged. It adds a choice for each
   pin that isn't on a blank or a repeated heading, and nothing else.
@@ -278,6 +302,8 @@ A wrong answer would panic. That's the one `panic` that `stet add` reports.
 - That pinning a suggestion disturbs no other match.
 - The wording of each `Problem` and `UnreadableMemory`.
 - The order of a memory's choices, and of `remembered`.
+- That an exclusion that excludes none of the headings changes nothing in `match_with_memory` or `remember`.
 - That a text that's cut short or isn't a memory is refused, and which refusal a text gets.
 - That a call stays quick with thousands of fields, empty rows or `one_of` values.
 - That the two examples above can be released in a program of their own, and print what they say.
+- That a program with a claim of its own about `match_columns` can be released.
