@@ -379,6 +379,8 @@ fn report(fields: [Field], pins: [Pin], scores: [List<Score>], solution: Solutio
   for at, field in fields {
     invariant reports_matches(fields, pins, scores, solution, at, mapping)
     invariant reports_close_calls(fields, pins, scores, solution, at, close_calls)
+
+    // These fix the order too, so that two calls' results can be compared.
     invariant mapping.keys() == matched_names(fields, pins, scores, solution, at)
     invariant close_calls == listed_calls(fields, pins, scores, solution, at)
 

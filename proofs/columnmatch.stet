@@ -495,7 +495,6 @@ proof fn free_column_is_far_behind(
 
     prove every other, choice in solution.best { choice != column } by {
       if choice == column {
-        prove not contest.is_field_pinned(other)
         prove is_left_open(
           contest.fields[other].name,
           contest.pins,
