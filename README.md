@@ -209,8 +209,9 @@ empty, so a confident match scores over 60.
 
 So with the default options, a lookalike is never more than 10 points ahead of a named column. If
 "Order date" holds serial day numbers and "Previous order date" holds dates, `order_date` is left open,
-with both as candidates. The suggestion may be the lookalike. A named column is never confident if it
-has cells and none of them fits.
+with both as candidates. The suggestion may be the lookalike. But if "Order date" is suggested for another
+field, even weakly, the lookalike can be confident. A named column is never confident if it has cells
+and none of them fits.
 
 Scores are a guess from spelling, and know nothing of meaning. These are among their limits:
 - A lone lookalike may be confident. With no "Email" beside it, a column of addresses headed "Manager
@@ -232,25 +233,31 @@ An exclusion costs about as much as an alias.
 ## What's proved
 
 The claims are on the three calls and in [proved.stet](proved.stet). [rules.stet](rules.stet) and
-[memory_rules.stet](memory_rules.stet) define their terms. Here an assignment is one that keeps the pins,
-uses no column twice, and has no excluded pairing that isn't pinned. It's *near* if its total score is
-within the margin of the best.
+[memory_rules.stet](memory_rules.stet) define their terms.
+
+**How headings and cells are read is only tested.** That covers the scores, which cells fit, and which
+headings count as named, excluded, blank or the same. The rules below take those as given, so they don't
+promise that a confident match is the right column.
+
+An *assignment* gives each field one column or none. It keeps the pins, uses no column twice, and gives
+no field an excluded column unless it's pinned. It's *near* if its total score is within the margin of
+the best.
 
 These hold for every input, whenever `match_columns` returns a matching:
 - The mapping has only your fields, and no column in it feeds two of them.
 - The mapping keeps every pin, and marks just the pinned matches as pinned.
-- A column whose heading a field excludes is never its candidate or its suggestion, and is only its match
-  if a pin pairs them. Which headings an exclusion excludes is only tested.
+- A field is never offered a column that it excludes, and is only matched to one by a pin.
 - Adding or removing exclusions that exclude none of the headings changes nothing in the matching, not
   even its order or its suggestions.
 - A field has a column exactly if every near assignment gives it that column.
 - A field has a close call exactly if the near assignments disagree about it. Its candidates are just
-  the columns that they give it, each with its exact shortfall, least first.
+  the columns that they give it, with the least `shortfall` first. That's exactly how many points the
+  best total would lose if the field took that column.
 - The mapping and the suggestions together are a best assignment.
 - A match that isn't pinned scores more than `empty_score` plus `margin`.
 - With a margin of 10 or more, a lookalike is never a confident match for a field while a column that's
-  named for it is *free*: not skipped, not in the mapping, and not another field's suggestion. Which
-  headings count as named is only tested.
+  named for it is *free*: not skipped, not in the mapping, and not another field's suggestion. Even a
+  weak suggestion for another field is enough to lift this rule.
 - `missing` names the required fields that aren't in the mapping, and no others.
 - A match's or a candidate's `score` is that pairing's, and depends only on the field, the heading
   and that column's cells.
@@ -259,19 +266,18 @@ These hold for every input, whenever `match_columns` returns a matching:
   the candidates.
 
 It's also proved that:
-- The call fails only for the problems listed above, and never accepts one. The `Problem` that it
-  returns is one that the input has.
+- The call fails exactly if the input has one of the problems under [The call](#the-call). The `Problem`
+  that it returns is one that the input has.
 - The call ends, and can panic only if the search fails its check. Scoring a heading or a cell can't
   panic at all.
 
-These are proved of a memory. Which headings are the same, blank, named or excluded, and which cells fit,
-is only tested.
+These are proved of a memory:
 - Each choice is either applied, or listed as set aside with the first reason that holds, in the
-  memory's order. Apart from its marks, the result is what `match_columns` gives with the applied choices
-  as pins on today's columns. Just their matches are marked as remembered, and they aren't marked as pinned.
-- No memory overrides a pin, has a column feed two fields, or has a field given or offered a column whose
-  heading it excludes.
-- Shuffling the columns changes no match, no mark, and nothing that's set aside.
+  memory's order.
+- The matching is what `match_columns` gives with the applied choices as pins on today's columns. The one
+  difference is that their matches aren't marked `is_pinned`. `remembered` names just those fields.
+- A memory never overrides a pin, makes a column feed two fields, or gets past an exclusion.
+- Shuffling the columns changes no match, and nothing that's remembered or set aside.
 - `remember` keeps just the earlier choices that no pin is about, unchanged. It adds a choice for each
   pin that isn't on a blank or a repeated heading, and nothing else.
 - No memory has a blank heading, or two choices about one field or one heading.
@@ -279,9 +285,8 @@ is only tested.
 - `match_with_memory` and `remember` fail for just the inputs that `match_columns` does, whatever the
   memory. Both end. `remember` can't panic, and a match can only if the search fails its check.
 
-Apart from the rule on lookalikes, the proofs take the scores as they are, and don't say that a score
-is sensible. They put no limit on time or memory, so limit the size of an upload yourself. They rely on
-the claims of Stet's libraries.
+The proofs put no limit on time or memory, so limit the size of an upload yourself. They rely on the
+claims of Stet's libraries.
 
 A claim of your own on a function that calls `match_with_memory` may not prove, since Stet then proves
 this package again inside your program, and doesn't get through the memory's part.
