@@ -226,6 +226,17 @@ pub fn match_columns(
     }
   }
 
+  // With the default options or stricter ones, a field whose cells say little about it is only
+  // confident of a column that's named for it.
+  claim if succeeds and options.empty_score + options.margin >= 60 {
+    every field in fields {
+      if field.kind is :text | :integer | :number | :boolean
+          and result.mapping.get(field.name) is some(found) {
+        found.is_pinned or scoring.is_named(field, headings[found.column])
+      }
+    }
+  }
+
   // Accepting every suggestion gives an assignment that keeps the pins, and that nothing beats.
   claim if succeeds {
     any best: List<Choice> {
