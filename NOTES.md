@@ -27,9 +27,10 @@
 14. A field is never offered a column whose heading it excludes. It's never matched to one either,
     unless one of today's pins pairs them. A remembered choice isn't enough.
 15. An exclusion that excludes none of an upload's headings changes nothing in its result.
+16. With the default options, a lookalike is never a confident match for a text, an integer, a number
+    or a boolean.
 
 ## Other rules that a user would notice
-- A lone lookalike may be confident, even "Manager email" for `email`, unless the field excludes it.
 - Exclusions change no score, so a pin on an excluded heading scores what it would without them.
 - A dash in a heading is never a minus, and "no" is never a denial.
 - A required field with a close call is missing.

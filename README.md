@@ -202,10 +202,12 @@ adjusted:
 | A named column, for a date, an email, a phone, a URL or a list of values | At least 60 |
 | A named column, for an integer, a number or a boolean | At least 52 |
 | A lookalike | Points above 66 count a quarter, rounded up, so at most 70 |
+| A lookalike, for an integer, a number or a boolean | At most 60 |
 
 The package finds the assignment with the highest total around the pins and the exclusions. A match is
 confident if every assignment without it is more than 10 points behind. That includes leaving the field
-empty, so a confident match scores over 60.
+empty, so a confident match scores over 60. A lookalike is therefore never confident for a text, an
+integer, a number or a boolean. "Qty" is only a close call for `quantity`, unless it's an alias.
 
 So with the default options, a lookalike is never more than 10 points ahead of a named column. If
 "Order date" holds serial day numbers and "Previous order date" holds dates, `order_date` is left open,
@@ -214,8 +216,9 @@ field, even weakly, the lookalike can be confident. A named column is never conf
 and none of them fits.
 
 Scores are a guess from spelling, and know nothing of meaning. These are among their limits:
-- A lone lookalike may be confident. With no "Email" beside it, a column of addresses headed "Manager
-  email" is a confident match for `email`, unless you exclude it.
+- A lookalike can be confident for a date, an email, a phone, a URL or a list of values, as "Contact
+  date" is for `contract_date`. With no "Email" beside it, a column of addresses headed "Manager email"
+  is a confident match for `email`, unless you exclude it.
 - A dash is never a minus, and "no" is never a denial. So "Day -1" matches `day_1`, and "No phone" a
   text named `phone_number`.
 - The order of words goes unnoticed in a heading such as "EUR/USD", which has no "to" or "per". It's a
@@ -255,6 +258,8 @@ These hold for every input, whenever `match_columns` returns a matching:
   best total would lose if the field took that column.
 - The mapping and the suggestions together are a best assignment.
 - A match that isn't pinned scores more than `empty_score` plus `margin`.
+- If those add up to 60 or more, as they do by default, a lookalike is never a confident match for a
+  text, an integer, a number or a boolean.
 - With a margin of 10 or more, a lookalike is never a confident match for a field while a column that's
   named for it is *free*: not skipped, not in the mapping, and not another field's suggestion. Even a
   weak suggestion for another field is enough to lift this rule.

@@ -28,6 +28,10 @@ pub const default_margin = 10
 // keep up with more than 70, a named column in which nothing fits would need a confident score.
 const damped_above = 66
 
+// One column of numbers looks like any other, so its cells can't tell a real abbreviation from a
+// chance one. With the default options, this is the highest score that isn't confident.
+const best_numeric_lookalike = 60
+
 // What one pairing scores, given the cells of its column.
 pub spec fn pair_score(field: Field, heading: Text, samples: [Text]) -> Int {
   fit = Judge(field.kind).verdict(samples).points
@@ -192,11 +196,17 @@ fn excluded_columns(field: Field, headings: [Phrase]) -> List<Bool> {
 // A named column's cells may be in a format that isn't recognized. So however badly they fit, it
 // stays within the default margin of the best lookalike that there could be.
 fn combined(kind: Kind, for_wording: wording.Points, for_cells: cells.Points) -> Score {
-  if for_wording < wording.same_words { return damped(for_wording + for_cells) }
-  max(for_wording + for_cells, best_lookalike(kind) - default_margin)
+  total = for_wording + for_cells
+  if for_wording < wording.same_words { return min(damped(total), best_lookalike(kind)) }
+  max(total, best_resemblance(kind) - default_margin)
 }
 
-pub fn best_lookalike(kind: Kind) -> Score { damped(wording.similar_words + cells.full_fit(kind)) }
+pub table best_lookalike(kind: Kind) -> Score {
+  :integer or :number or :boolean => best_numeric_lookalike
+  else                            => best_resemblance(kind)
+}
+
+fn best_resemblance(kind: Kind) -> Score { damped(wording.similar_words + cells.full_fit(kind)) }
 
 fn damped(score: Score) -> Score {
   if score <= damped_above { score } else { damped_above + (score - damped_above).ceil_div(4) }

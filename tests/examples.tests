@@ -17,17 +17,17 @@ fn offered(matching: Matching) -> List<Text> {
   matching.close_calls.map(call => "{call.field}={call.candidates.map(each => each.column)}")
 }
 
-test "names, aliases and abbreviations are matched, and other columns are left alone" {
+test "names and aliases are matched, an abbreviation is offered, and other columns are left alone" {
   matching = match_columns(
     [email, first_name, last_name, quantity],
     ["Qty", "SURNAME", "Comments", "E-mail Address", "Given Name"],
     [["3", "Lee", "rush", "ann@example.com", "Ann"], ["1,200", "Roy", "", "N/A", "Bo"]],
   )
 
-  expect settled(matching) == ["email=3", "first_name=4", "last_name=1", "quantity=0"]
+  expect settled(matching) == ["email=3", "first_name=4", "last_name=1"]
   expect matching.mapping.get("email") == Match { column: 3, score: 69 }
-  expect matching.column_for("quantity") == 0
-  expect matching.close_calls.is_empty() and matching.missing.is_empty()
+  expect matching.column_for("last_name") == 1
+  expect offered(matching) == ["quantity=[0]"] and matching.missing.is_empty()
 }
 
 test "two columns that suit a field about equally are a close call" {
