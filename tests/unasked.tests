@@ -50,3 +50,30 @@ test "an alias, a named column, an extra word and a date aren't held to the limi
   expect outcome([Field { name: "order_date", kind: :date }], ["Order Dt"])
     == ["order_date has Order Dt at 70"]
 }
+
+test "a size or a country isn't a plural" {
+  expect outcome([integer("qty")], ["Qty S", "Qty M", "Qty L"])
+    == ["qty? Qty L at 55, Qty M at 55, Qty S at 55"]
+  expect outcome([integer("qty")], ["Qty (S)", "Qty (M)", "Qty (L)"])
+    == ["qty? Qty (L) at 55, Qty (M) at 55, Qty (S) at 55"]
+  expect outcome([number("sales")], ["Sales ES", "Sales FR", "Sales DE"])
+    == ["sales? Sales DE at 55, Sales ES at 55, Sales FR at 55"]
+}
+
+test "excluding the total doesn't exclude a size" {
+  fields = ["qty_s", "qty_m"].map(name => Field { ..integer(name), exclusions: ["qty"] })
+  expect outcome(fields, ["Qty S", "Qty M", "Qty"])
+    == ["qty_s has Qty S at 80", "qty_m has Qty M at 80"]
+}
+
+test "an \"s\" in a word, or in brackets straight after it, is a plural" {
+  (field, heading, score): (Field, Text, Int) = each(
+    (Field { name: "email", kind: :email }, "Email(s)", 95),
+    (Field { name: "address" }, "Address(es)", 70),
+    (Field { name: "sku" }, "SKUs", 70),
+    (Field { name: "customer_name" }, "Customer's name", 70),
+    (number("us_sales"), "Sales U.S.", 75),
+  )
+
+  expect outcome([field], [heading]) == ["{field.name} has {heading} at {score}"]
+}
