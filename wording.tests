@@ -54,6 +54,42 @@ test "word order, plurals and filler words cost little" {
   expect compare(heading, name) == 45
 }
 
+const nouns: List<Text> = ["qty", "sales", "tax", "address", "batch", "email", "units"]
+
+test "an \"s\" or \"es\" that stands apart scores as any other word does" {
+  (noun, ending) = (each(nouns), each("S", "s", "ES", "es"))
+  for layout in [" _", "-_", "._", "/_", ", _", " (_)", " [_]", " '_'", "(_ only)", " _ total"] {
+    for other in [noun, "{noun} total", "total {noun}"] {
+      (ours, plain) = (noun + layout.replace("_", ending), noun + layout.replace("_", "FR"))
+      expect (ours, other, compare(ours, other)) == (ours, other, compare(plain, other))
+      expect (other, ours, compare(other, ours)) == (other, ours, compare(other, plain))
+    }
+  }
+}
+
+test "an \"s\" that belongs to its word makes a plural, wherever the word is" {
+  (singular, plural) = each(
+    ("email", "Email(s)"),
+    ("email", "EMAIL[S]"),
+    ("email", "Email（s）"),
+    ("tax", "Tax(es)"),
+    ("sku", "SKUs"),
+    ("id", "I.D.s"),
+    ("id", "I.D.'s"),
+    ("number", "No.(s)"),
+    ("number", "No.s"),
+    ("number", "#s"),
+    ("owner", "Owner'S"),
+    ("owner", "Owner´s"),
+    ("owner", "Owner`s"),
+    ("owner", "Owner‘s"),
+  )
+
+  for other in ["{singular} total", "total {singular}"] {
+    expect compare("{plural} total", other) == 45 and compare(other, "Total {plural}") == 45
+  }
+}
+
 test "a typo or an abbreviation only resembles the name" {
   (heading, name) = each(
     ("Adress", "address"),
