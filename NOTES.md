@@ -49,6 +49,9 @@
 - In headings, "#", "no", "nr" and "num" mean "number", "%" and "pct" mean "percent", and "&" means
   "and". Currency signs, "+", "<", ">", "≤", "≥" and "≠" count as words. "<=" is "≤", and so on.
 - A number in a heading ends at anything visible that isn't a digit, so "Q1'24" has two.
+- An "s" is part of its word after an apostrophe, and in "#s", "No.s" and "I.D.s". Brackets may be round,
+  square or curly, and may follow an abbreviation's point. "es" only makes a plural after s, x or h, so
+  "Name(ES)" has two words. A number has no plural.
 - A typo is one edit inside a word of five letters or more. Numbers in headings match exactly or not
   at all. Where both sides have numbers in a row, each such run is one number, so "Q1.2" isn't `q2_1`.
 - A word that's followed by a different number on each side is a disagreement, so "Row 1 col 2" isn't

@@ -181,6 +181,9 @@ Each pairing of a field and a column scores up to 100, and a field that stays em
 | Extra words on one side, as in "Work email" for `email` | 17 to 29 |
 | Some words disagree, as in "Ship date" for `order_date` | 0 to 9 |
 
+An "s" or "es" makes a plural only as part of its word, or in brackets straight after it, as in
+"Email(s)". In "Qty S", "Qty (S)" and "Sales ES" it's a word like any other.
+
 The words also disagree if the heading and the name both have "to", or both have "per", and two
 different words have traded sides of it. So "EUR to USD" isn't `usd_to_eur`, but "City (ship to)" is
 `ship_to_city`.
@@ -221,6 +224,7 @@ Scores are a guess from spelling, and know nothing of meaning. These are among t
   is a confident match for `email`, unless you exclude it.
 - A dash is never a minus, and "no" is never a denial. So "Day -1" matches `day_1`, and "No phone" a
   text named `phone_number`.
+- Spacing is ignored, so "Unit S" is spelled the same as `units`. "Qty(S)" is a plural of `qty`.
 - The order of words goes unnoticed in a heading such as "EUR/USD", which has no "to" or "per". It's a
   confident match for `usd_eur`.
 

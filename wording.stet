@@ -47,14 +47,14 @@ type Numbered { word: Text, number: Text }
 
 pub fn Phrase.new(text: Str) -> Phrase {
   typed = words.split(text)
-  all = typed.map(word => words.spelled_out(word))
+  all = typed.filter(word => not word.is_ending).map(word => words.spelled_out(word.text))
   kept = all.filter(word => not fillers.has(word))
   Phrase {
     dotted: with_runs_joined(kept),
     numbered: numbered_words(kept),
     words: kept,
-    spelling: run_together(all),
-    typed_spelling: run_together(typed),
+    spelling: run_together(typed.map(word => words.spelled_out(word.text))),
+    typed_spelling: run_together(typed.map(word => word.text)),
     initials: all.map(word => copy unicode.first_graphemes(word, 1)).join(""),
   }
 }
@@ -219,8 +219,12 @@ fn compounded(ours: [Text], theirs: [Text]) -> List<Text> {
   joined
 }
 
+// The second has to supply some of the word, or "Qty S" would be a plural of "qty".
 fn is_compound(word: Str, first: Str, second: Str) -> Bool {
-  word.starts_with(first) and not is_number(word) and is_same_word(word, first + second)
+  word.size > first.size
+    and word.starts_with(first)
+    and not is_number(word)
+    and is_same_word(word, first + second)
 }
 
 // Pairs off words that match, removes them from both lists, and returns the number of pairs.
@@ -248,7 +252,7 @@ fn is_same_word(a: Str, b: Str) -> Bool { a == b or is_plural(a, b) or is_plural
 fn is_plural(word: Str, singular: Str) -> Bool {
   if singular.size < 2 { return false }
   if word.strip_prefix(singular) is some(ending) {
-    return ending == "s" or (ending == "es" and singular.last_bytes(1) is "s" | "x" | "h")
+    return ending == "s" or (ending == "es" and words.takes_es(singular))
   }
 
   word.strip_suffix("ies") is some(stem) and singular.strip_suffix("y") == stem

@@ -3,7 +3,7 @@
 import text_search
 import unicode
 
-type Class = upper | lower | digit | mark | symbol | separator | invisible
+type Class = upper | lower | digit | mark | symbol | separator | apostrophe
 
 const sign_spellings: List<(Text, Text)> = [
   ("<=", "≤"),
@@ -16,21 +16,78 @@ const sign_spellings: List<(Text, Text)> = [
   ("<>", "≠"),
 ]
 
+// An ending is a plural's "s" or "es" that's set off from its word, as in "Email(s)".
+pub data Word { text: Text, is_ending: Bool }
+
+// A word as it was typed, with the spaces and punctuation on each side of it.
+type Piece { before: Text, text: Text = "", after: Text = "" }
+
 // Returns the words in lower case and without accents. A word ends at a space or punctuation, where
 // camelCase starts another, and where letters meet digits.
-pub fn split(text: Str) -> List<Text> {
-  normal = with_single_signs(unicode.nfkc(with_numbers_apart(text)))
-  chars = normal.char_list().filter(c => class_of(c) is not :invisible)
-  classes = chars.map(class_of)
+pub fn split(text: Str) -> List<Word> {
+  // Normalizing would turn "´" into a space, but it's often typed for an apostrophe.
+  pieces = pieces_of(with_single_signs(unicode.nfkc(with_numbers_apart(text.replace("´", "`")))))
 
-  var words = List<Text>()
-  for at, c in chars {
-    if classes[at] is :separator { continue }
-    if starts_word(classes, at) { words.push("") }
-    words[words.size - 1].push_char(c)
+  var words = List<Word>()
+  for at, piece in pieces {
+    folded = text_search.fold(piece.text)
+    if folded.is_empty() { continue }
+    is_ending = pieces.get(at - 1) is some(stem) and is_ending_of(stem, piece)
+    words.push(Word { text: folded, is_ending })
   }
 
-  words.map(word => text_search.fold(word)).filter(word => not word.is_empty())
+  words
+}
+
+fn pieces_of(text: Str) -> List<Piece> {
+  chars = text.char_list().filter(c => not unicode.is_default_ignorable(c))
+  classes = chars.map(class_of)
+
+  var pieces = List<Piece>(), previous = Class.separator, gap = ""
+  for at, c in chars {
+    class = classes[at]
+    if class is :separator | :apostrophe {
+      gap.push_char(c)
+      if edit pieces.last() is some(piece) { piece.after.push_char(c) }
+    } else {
+      next = classes[at + 1..].first_where(each => each is not :apostrophe)
+      if is_boundary(previous, class, next == :lower) { pieces.push(Piece { before: gap }) }
+      if edit pieces.last() is some(piece) {
+        piece.text.push_char(c)
+        piece.after.clear()
+      }
+
+      gap.clear()
+    }
+
+    if class is not :apostrophe { previous = class }
+  }
+
+  pieces
+}
+
+// Any other "s" or "es" is a word, such as the size in "Qty (S)" or the country in "Sales ES".
+fn is_ending_of(stem: Piece, piece: Piece) -> Bool {
+  is_plural = piece.text is "s" | "S"
+    or (piece.text.equals_no_case_ascii("es") and takes_es(stem.text.lower_ascii()))
+
+  // The point is an abbreviation's own, as in "No.(s)".
+  is_plural and match piece.before.trim_prefix(".") {
+    "(" => piece.after.starts_with(")")
+    "[" => piece.after.starts_with("]")
+    "\{" => piece.after.starts_with("}")
+    "'" | "’" | "‘" | "`" => true
+    "" => stem.text is "#" | "%" or (piece.text == "s" and ends_abbreviation(stem))
+    else => false
+  }
+}
+
+pub fn takes_es(singular: Str) -> Bool { singular.last_bytes(1) is "s" | "x" | "h" }
+
+// Its point doesn't end the word, as in "No.s" and "I.D.s".
+fn ends_abbreviation(piece: Piece) -> Bool {
+  piece.text.equals_no_case_ascii("no")
+    or (piece.before == "." and piece.text.size == 1 and piece.text.bytes[0] is 'A'..='Z')
 }
 
 // Puts a space at each end of a number. Otherwise "Q1'24" would become "Q124" as it lost its
@@ -55,7 +112,7 @@ fn with_single_signs(text: Str) -> Text {
 }
 
 fn class_of(c: Char) -> Class {
-  if unicode.is_default_ignorable(c) or c is '\'' | '’' { return :invisible }
+  if c is '\'' | '’' { return :apostrophe }
 
   // These symbols and the currencies tell columns apart, as in "Discount %" and "Discount $".
   if c is '%' | '#' | '&' | '+' | '<' | '>' | '≤' | '≥' | '≠' { return :symbol }
@@ -67,13 +124,6 @@ fn class_of(c: Char) -> Class {
     :currency_symbol => :symbol
     else => :separator
   }
-}
-
-fn starts_word(classes: [Class], at: Size) -> Bool {
-  require at < classes.size
-
-  previous = classes.get(at - 1) else return true
-  is_boundary(previous, classes[at], classes.get(at + 1) == :lower)
 }
 
 table is_boundary(previous: Class, current: Class, is_lower_next: Bool) -> Bool {
