@@ -77,3 +77,28 @@ test "an \"s\" in a word, or in brackets straight after it, is a plural" {
 
   expect outcome([field], [heading]) == ["{field.name} has {heading} at {score}"]
 }
+
+test "a count is only a close call for an identifier, and an identifier for a count" {
+  (name, heading): (Text, Text) = each(
+    ("order_number", "Number of orders"),
+    ("order_number", "No. of orders"),
+    ("order_number", "# of orders"),
+    ("number_of_rooms", "Room No"),
+  )
+
+  expect outcome([integer(name)], [heading]) == ["{name}? {heading} at 60"]
+}
+
+test "excluding a count doesn't exclude the identifier" {
+  field = Field { ..integer("order_number"), exclusions: ["number of orders"] }
+  expect outcome([field], ["Number of orders", "Order number"])
+    == ["order_number has Order number at 80"]
+}
+
+test "a count and an identifier each get their own column" {
+  fields = [integer("room_number"), integer("number_of_rooms")]
+  expect outcome(fields, ["Room number", "Number of rooms"])
+    == ["room_number has Room number at 80", "number_of_rooms has Number of rooms at 80"]
+  expect outcome([integer("num_orders")], ["Number of orders"])
+    == ["num_orders has Number of orders at 75"]
+}
