@@ -240,6 +240,35 @@ test "a word that's on both sides hasn't traded, and nor has one with no shared 
   expect compare(heading, name) == expected
 }
 
+const ways_to_write_number: List<Text> = [
+  "Number", "Numbers", "Number(s)", "No.", "Nos.", "No(s)", "#", "#s", "Nr", "Nrs", "Num", "Nums",
+  "№",
+]
+
+test "a count only resembles an identifier, however each writes \"number\"" {
+  (things, thing) = each(("orders", "Order"), ("the sales orders", "Sales order"))
+  for ours in ways_to_write_number {
+    for theirs in ways_to_write_number {
+      identifier = "{thing} {theirs}"
+      for count in ["{ours} of {things}", "{things}, {ours} of"] {
+        expect (count, identifier, compare(count, identifier)) == (count, identifier, 32)
+        expect compare(identifier, count) == 32
+
+        // Two counts, or two identifiers, still have the same words.
+        expect compare(count, "{theirs} of {things}") >= 45
+        expect compare(count, "{theirs} {things}") == 45
+        expect compare(identifier, "{things} {ours}") >= 45
+      }
+    }
+  }
+}
+
+test "being a count raises no score, and two counts may both end in \"number\"" {
+  expect compare("Number of rooms", "order_number") == 5
+  expect compare("Number of phone numbers", "the_number_of_phone_numbers") == 45
+  expect compare("Order, number of", "ordernumber") == 32
+}
+
 const comparisons: List<List<Text>> = [
   ["<"],
   [">"],
