@@ -178,11 +178,15 @@ Each pairing of a field and a column scores up to 100, and a field that stays em
 | The same, apart from case, accents, spacing and punctuation | 50 |
 | The same words, apart from order, plurals, "of" and "the" | 45 |
 | A typo, an abbreviation or an acronym | 32 |
+| One has "number of", and the other ends in "number" instead | At most 32 |
 | Extra words on one side, as in "Work email" for `email` | 17 to 29 |
 | Some words disagree, as in "Ship date" for `order_date` | 0 to 9 |
 
 An "s" or "es" makes a plural only as part of its word, or in brackets straight after it, as in
 "Email(s)". In "Qty S", "Qty (S)" and "Sales ES" it's a word like any other.
+
+"Number of orders" is a count, so it only resembles `order_number`, as "Room No" does `number_of_rooms`.
+That goes for "No.", "#", "Nr" and "Num" too, and for their plurals.
 
 The words also disagree if the heading and the name both have "to", or both have "per", and two
 different words have traded sides of it. So "EUR to USD" isn't `usd_to_eur`, but "City (ship to)" is
@@ -225,6 +229,8 @@ Scores are a guess from spelling, and know nothing of meaning. These are among t
 - A dash is never a minus, and "no" is never a denial. So "Day -1" matches `day_1`, and "No phone" a
   text named `phone_number`.
 - Spacing is ignored, so "Unit S" is spelled the same as `units`. "Qty(S)" is a plural of `qty`.
+- "Number of" is always a count. So "Phone number of manager" only resembles `manager_phone_number`, and
+  isn't excluded by "manager phone number".
 - The order of words goes unnoticed in a heading such as "EUR/USD", which has no "to" or "per". It's a
   confident match for `usd_eur`.
 

@@ -40,7 +40,11 @@ pub type Phrase {
   // The words with each run of numbers made into one, as in "Q1.2", or none if there's no run.
   dotted: List<Text>?,
   numbered: List<Numbered>,
+  numbering: Numbering,
 }
+
+// "Number of orders" is a count, and "Order number" is an identifier.
+type Numbering = count | identifier | neither
 
 // A word and the number that follows it, as in "Row 1" or "Row #1".
 type Numbered { word: Text, number: Text }
@@ -52,6 +56,7 @@ pub fn Phrase.new(text: Str) -> Phrase {
   Phrase {
     dotted: with_runs_joined(kept),
     numbered: numbered_words(kept),
+    numbering: numbering_of(all),
     words: kept,
     spelling: run_together(typed.map(word => words.spelled_out(word.text))),
     typed_spelling: run_together(typed.map(word => word.text)),
@@ -70,6 +75,17 @@ fn run_together(all: [Text]) -> Text {
   joined
 }
 
+fn numbering_of(all: [Text]) -> Numbering {
+  for at, word in all {
+    if says_number(word) and all.get(at + 1) == "of" { return :count }
+  }
+
+  last = all.last() else return :neither
+  if last.ends_with("number") or last.ends_with("numbers") { :identifier } else { :neither }
+}
+
+fn says_number(word: Str) -> Bool { word is "number" | "numbers" }
+
 fn with_runs_joined(all: [Text]) -> List<Text>? {
   var joined = List<Text>()
   for word in all {
@@ -84,7 +100,7 @@ fn with_runs_joined(all: [Text]) -> List<Text>? {
 }
 
 fn numbered_words(all: [Text]) -> List<Numbered> {
-  kept = all.filter(word => word != "number")
+  kept = all.filter(word => not says_number(word))
   var numbered = List<Numbered>()
   for at, word in kept {
     if not is_number(word) and kept.get(at + 1) is some(number) and is_number(number) {
@@ -109,7 +125,13 @@ pub fn points(heading: Phrase, name: Phrase) -> Points {
     return most_disagreement - 1
   }
 
-  found
+  min(found, most_points(heading.numbering, name.numbering))
+}
+
+table most_points(heading: Numbering, name: Numbering) -> Points {
+  :count      | :identifier => similar_words
+  :identifier | :count      => similar_words
+  _           | _           => same_words
 }
 
 // Words may come in any order, but "Q1.2" isn't "Q2.1". A run on just one side may be chance, as in

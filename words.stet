@@ -139,6 +139,7 @@ table is_boundary(previous: Class, current: Class, is_lower_next: Bool) -> Bool 
 
 pub table spelled_out(word: Str) -> Text {
   "#" or "no" or "nr" or "num" => "number"
+  "nos" or "nrs" or "nums"     => "numbers"
   "%" or "pct"                 => "percent"
   "&"                          => "and"
   else                         => word
