@@ -102,3 +102,27 @@ test "a count and an identifier each get their own column" {
   expect outcome([integer("num_orders")], ["Number of orders"])
     == ["num_orders has Number of orders at 75"]
 }
+
+test "numbers that come before their words don't swap two fields" {
+  rates = [number("adult_1_child_2"), number("adult_2_child_1")]
+  expect outcome(rates, ["1 Adult 2 Child", "2 Adult 1 Child"])
+    == ["adult_1_child_2 has 1 Adult 2 Child at 75", "adult_2_child_1 has 2 Adult 1 Child at 75"]
+
+  phones = ["parent_1_phone_2", "parent_2_phone_1"].map(name => Field { name, kind: :phone })
+  expect outcome(phones, ["1st Parent 2nd Phone", "2nd Parent 1st Phone"]) == [
+    "parent_1_phone_2 has 1st Parent 2nd Phone at 69",
+    "parent_2_phone_1 has 2nd Parent 1st Phone at 69",
+  ]
+
+  expect outcome([number("bed_2_bath_1")], ["2 Bed 1 Bath"])
+    == ["bed_2_bath_1 has 2 Bed 1 Bath at 75"]
+  expect outcome([number("bed_2_bath_1")], ["1 Bed 2 Bath"]) == []
+}
+
+test "after a year or a word, numbers go with the word before them" {
+  (name, heading): (Text, Text) =
+    each(("sales_2024_q1", "2024 Q1 Sales"), ("q1_2024", "2024 Q1"), ("row_2_col_1", "Col 1 row 2"))
+
+  expect outcome([number(name)], [heading]) == ["{name} has {heading} at 75"]
+  expect outcome([number("row_2_col_1")], ["Row 1 col 2"]) == []
+}
