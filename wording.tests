@@ -169,6 +169,64 @@ test "a number stays with the word before it, wherever the two move" {
   expect (score < 10) == (child != 1 or phone != 2)
 }
 
+// Each has the ways that a heading may write it. A name uses the first.
+const counted_things: List<List<Text>> = [
+  ["adult", "Adults"],
+  ["child", "of the child"],
+  ["bedroom", "Bed room"],
+  ["email", "E-mail"],
+]
+
+const amounts: List<Text> = ["1", "2", "3", "12", "99", "1.5", "1.2"]
+
+// Gives each thing its amount, in a random order, with all the amounts first or all last.
+fn tally(edit rng: random.Rng, things: [Text], numbers: [Text]) -> Text {
+  is_number_first = rng.chance(0.5)
+  var parts = List.filled_by(things.size, at => {
+    if is_number_first { "{numbers[at]} {things[at]}" } else { "{things[at]} {numbers[at]}" }
+  })
+
+  rng.shuffle(edit parts)
+  parts.join(" ")
+}
+
+test "two tallies agree exactly if each thing has the same number in both" (seed: Int) {
+  var rng = random.new(seed)
+  things = rng.sample(counted_things, rng.between(2, 4))
+  ours = things.map(_ => amounts[rng.below(amounts.size)])
+  var theirs = copy ours
+  rng.shuffle(edit theirs)
+
+  heading = tally(edit rng, things.map(forms => forms[rng.below(forms.size)]), ours)
+  name = tally(edit rng, things.map(forms => forms[0]), theirs)
+  for score in [compare(heading, name), compare(name, heading)] {
+    expect if ours == theirs { score >= 45 } else { score < 10 }
+  }
+}
+
+test "an ordinal belongs to the word after its ending" {
+  ordinals = [(1, "st"), (2, "nd"), (3, "rd"), (4, "th"), (11, "th"), (12, "th"), (21, "ST")]
+  ((parent, first), (phone, second)) = (each(ordinals), each(ordinals))
+  heading = "{parent}{first} Parent {phone}{second} Phone"
+  expect compare(heading, "parent_{parent}_phone_{phone}") == 27
+  expect (compare(heading, "parent_{phone}_phone_{parent}") < 10) == (parent != phone)
+}
+
+test "numbers only lead in a heading that starts with one below 100, and doesn't end with one" {
+  (heading, agreeing, disagreeing) = each(
+    ("99 Adult 2 Child", "adult_99_child_2", "adult_2_child_99"),
+    ("007 Adult 2 Child", "adult_007_child_2", "adult_2_child_007"),
+    ("٩٩ Adult ٢ Child", "adult_٩٩_child_٢", "adult_٢_child_٩٩"),
+    ("#1 Adult #2 Child", "adult_no_1_child_no_2", "adult_no_2_child_no_1"),
+    ("2 St 1 Rd", "st_2_rd_1", "st_1_rd_2"),
+    ("100 Adult 2 Child", "adult_2_child_100", "adult_100_child_2"),
+    ("1 Adult 2 Child 3", "adult_2_child_3_1", "adult_1_child_2_3"),
+    ("Rate 1 Adult 2 Child", "adult_2_child_rate_1", "rate_adult_1_child_2"),
+  )
+
+  expect compare(heading, agreeing) == 45 and compare(heading, disagreeing) == 9
+}
+
 test "whole numbers can move about in a heading" {
   expect compare("Q1.2 Age", "age_q1_2") == 45
   expect compare("Q1 2024", "2024 Q1") == 45
