@@ -54,8 +54,9 @@
   "Name(ES)" has two words. A number has no plural.
 - A typo is one edit inside a word of five letters or more. Numbers in headings match exactly or not
   at all. Where both sides have numbers in a row, each such run is one number, so "Q1.2" isn't `q2_1`.
-- A word that's followed by a different number on each side is a disagreement, so "Row 1 col 2" isn't
-  `row_2_col_1`.
+- "Of", "the" and "number" are passed over in finding a number's word, so "#1 Adult #2 Child" starts with
+  a number. An ordinal's ending is English and has to suit its number, so the "St" in "2 St" is a word.
+  The ending still counts as an extra word.
 - A word that trades sides of "to" or "per" may be a plural, a typo or an abbreviation, so "Qty per case"
   isn't `cases_per_quantity`. A repeated word is paired in order, so "Door to door price" is
   `price_door_to_door`.

@@ -188,6 +188,11 @@ An "s" or "es" makes a plural only as part of its word, or in brackets straight 
 "Number of orders" is a count, so it only resembles `order_number`, as "Room No" does `number_of_rooms`.
 That goes for "No.", "#", "Nr" and "Num" too, and for their plurals.
 
+A number belongs to the word before it. But if a heading or a name starts with a number below 100, and
+doesn't end with a number, each of its numbers belongs to the word after it, past an ordinal's ending
+such as "nd". A word that has a different number on each side is a disagreement. So "2 Bed 1 Bath" is
+`bed_2_bath_1`, and "1 Bed 2 Bath" isn't.
+
 The words also disagree if the heading and the name both have "to", or both have "per", and two
 different words have traded sides of it. So "EUR to USD" isn't `usd_to_eur`, but "City (ship to)" is
 `ship_to_city`.
@@ -231,6 +236,9 @@ Scores are a guess from spelling, and know nothing of meaning. These are among t
 - Spacing is ignored, so "Unit S" is spelled the same as `units`. "Qty(S)" is a plural of `qty`.
 - "Number of" is always a count. So "Phone number of manager" only resembles `manager_phone_number`, and
   isn't excluded by "manager phone number".
+- In a heading that starts with a word, such as "Rate 1 Adult 2 Child", numbers go with the word before
+  them. So that one is a confident match for `rate_adult_2_child_1`, and isn't offered for
+  `rate_adult_1_child_2`.
 - The order of words goes unnoticed in a heading such as "EUR/USD", which has no "to" or "per". It's a
   confident match for `usd_eur`.
 

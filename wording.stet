@@ -39,15 +39,11 @@ pub type Phrase {
 
   // The words with each run of numbers made into one, as in "Q1.2", or none if there's no run.
   dotted: List<Text>?,
-  numbered: List<Numbered>,
   numbering: Numbering,
 }
 
 // "Number of orders" is a count, and "Order number" is an identifier.
 type Numbering = count | identifier | neither
-
-// A word and the number that follows it, as in "Row 1" or "Row #1".
-type Numbered { word: Text, number: Text }
 
 pub fn Phrase.new(text: Str) -> Phrase {
   typed = words.split(text)
@@ -55,7 +51,6 @@ pub fn Phrase.new(text: Str) -> Phrase {
   kept = all.filter(word => not fillers.has(word))
   Phrase {
     dotted: with_runs_joined(kept),
-    numbered: numbered_words(kept),
     numbering: numbering_of(all),
     words: kept,
     spelling: run_together(typed.map(word => words.spelled_out(word.text))),
@@ -99,18 +94,6 @@ fn with_runs_joined(all: [Text]) -> List<Text>? {
   if joined.size < all.size { joined } else { none }
 }
 
-fn numbered_words(all: [Text]) -> List<Numbered> {
-  kept = all.filter(word => not says_number(word))
-  var numbered = List<Numbered>()
-  for at, word in kept {
-    if not is_number(word) and kept.get(at + 1) is some(number) and is_number(number) {
-      numbered.push(Numbered { word, number })
-    }
-  }
-
-  numbered
-}
-
 pub fn points(heading: Phrase, name: Phrase) -> Points {
   claim result >= same_words or result <= similar_words
 
@@ -120,8 +103,7 @@ pub fn points(heading: Phrase, name: Phrase) -> Points {
   if is_acronym(heading, name) or is_acronym(name, heading) { return similar_words }
 
   found = word_points(compared_words(heading, name), compared_words(name, heading))
-  if found >= most_disagreement
-      and (is_renumbered(heading.numbered, name.numbered) or is_inverted(heading, name)) {
+  if found >= most_disagreement and (is_renumbered(heading, name) or is_inverted(heading, name)) {
     return most_disagreement - 1
   }
 
@@ -191,10 +173,69 @@ fn pair_in_order(
   moves
 }
 
+// A word and the number that belongs to it, as in "Row #1" or "2 Bed".
+type Numbered { word: Text, number: Text }
+
 // Some word has a different number on each side, as in "Row 1 col 2" and "Row 2 col 1".
-fn is_renumbered(ours: [Numbered], theirs: [Numbered]) -> Bool {
+fn is_renumbered(heading: Phrase, name: Phrase) -> Bool {
+  if not (name.words.any(is_number) and heading.words.any(is_number)) { return false }
+  ours = numbered_words(compared_words(heading, name))
+  theirs = numbered_words(compared_words(name, heading))
   only_theirs = without_shared(theirs, ours)
   without_shared(ours, theirs).any(a => only_theirs.any(b => is_alike(a.word, b.word)))
+}
+
+fn numbered_words(all: [Text]) -> List<Numbered> {
+  kept = all.filter(word => not says_number(word))
+  cardinal = without_ordinal_endings(kept)
+
+  // Backward, "1 Adult 2 Child" has each number after its word.
+  ordered = if do_numbers_lead(cardinal) { cardinal.reversed() } else { kept }
+  var numbered = List<Numbered>()
+  for at, word in ordered {
+    if not is_number(word) and ordered.get(at + 1) is some(number) and is_number(number) {
+      numbered.push(Numbered { word, number })
+    }
+  }
+
+  numbered
+}
+
+// A larger number is likely a year, as in "2024 Q1 Sales".
+fn do_numbers_lead(all: [Text]) -> Bool {
+  all.first() is some(first)
+    and is_below_100(first)
+    and all.last() is some(last)
+    and not is_number(last)
+}
+
+// The digits may be in any script. A run such as "1.5" goes by its first number.
+fn is_below_100(word: Str) -> Bool {
+  digits = word.cut('.').0.chars.filter_map(c => unicode.digit_value(c))
+  is_number(word) and digits.first_items(max(digits.size - 2, 0)).all(digit => digit == 0)
+}
+
+fn without_ordinal_endings(all: [Text]) -> List<Text> {
+  var kept = List<Text>()
+  for at, word in all {
+    if all.get(at - 1) is some(number) and is_number(number) and word == ordinal_ending(number) {
+      continue
+    }
+
+    kept.push(word)
+  }
+
+  kept
+}
+
+fn ordinal_ending(number: Str) -> Str {
+  if number.last_bytes(2) is "11" | "12" | "13" { return "th" }
+  match number.last_bytes(1) {
+    "1" => "st"
+    "2" => "nd"
+    "3" => "rd"
+    else => "th"
+  }
 }
 
 fn without_shared(ours: [Numbered], theirs: [Numbered]) -> List<Numbered> {

@@ -221,7 +221,7 @@ test "numbers only lead in a heading that starts with one below 100, and doesn't
     ("2 St 1 Rd", "st_2_rd_1", "st_1_rd_2"),
     ("100 Adult 2 Child", "adult_2_child_100", "adult_100_child_2"),
     ("1 Adult 2 Child 3", "adult_2_child_3_1", "adult_1_child_2_3"),
-    ("Rate 1 Adult 2 Child", "adult_2_child_rate_1", "rate_adult_1_child_2"),
+    ("Rate 1 Adult 2 Child", "rate_adult_2_child_1", "rate_adult_1_child_2"),
   )
 
   expect compare(heading, agreeing) == 45 and compare(heading, disagreeing) == 9
