@@ -126,3 +126,21 @@ test "after a year or a word, numbers go with the word before them" {
   expect outcome([number(name)], [heading]) == ["{name} has {heading} at 75"]
   expect outcome([number("row_2_col_1")], ["Row 1 col 2"]) == []
 }
+
+test "a heading that differs from an exclusion in both punctuation and plurals is excluded" {
+  email = Field { name: "email", kind: :email, exclusions: ["manager email"] }
+  heading: Text =
+    each("Manager E-mail(s)", "Manager Email(s)", "Manager E-mails", "Managerʼs email")
+  expect outcome([email], [heading]) == []
+
+  dob = Field { name: "dob", kind: :date, exclusions: ["spouse dob"] }
+  expect outcome([dob], ["Spouse's D.O.B."]) == []
+}
+
+test "a heading that differs from a name in both punctuation and plurals is named for it" {
+  expect outcome([Field { name: "email", kind: :email }], ["E-mail(s)", "Work email"])
+    == ["email has E-mail(s) at 95"]
+  expect outcome([Field { name: "vat_number" }], ["V.A.T. Numbers"])
+    == ["vat_number has V.A.T. Numbers at 70"]
+  expect outcome([integer("order_no")], ["Order Nos"]) == ["order_no has Order Nos at 75"]
+}
