@@ -90,6 +90,35 @@ test "an \"s\" that belongs to its word makes a plural, wherever the word is" {
   }
 }
 
+test "punctuation, plurals and order can all differ at once" {
+  (heading, name) = each(
+    ("D.O.B. of the spouses", "spouse_dob"),
+    ("E-mail-addresses (work)", "work_emailaddress"),
+    ("V.A.T. Nos.", "vat_number"),
+    ("Customer IDs", "customer I.D."),
+    ("Rates, U.S.D. to E.U.R.", "usd_to_eur_rate"),
+    ("Discount pcts", "discount %"),
+  )
+
+  expect compare(heading, name) == 45 and compare(name, heading) == 45
+}
+
+test "ignoring punctuation doesn't make other words the same" {
+  (heading, name, expected) = each(
+    ("Qty XS", "qty_x", 5),
+    ("AS400", "a400", 5),
+    ("Items sold", "items_old", 5),
+    ("Cost", "cot", 0),
+    ("Qty X L S", "qty_xl", 27),
+    ("Q1.1 totals", "q11_total", 5),
+    ("Spouse's D.O.B.", "dob", 0),
+    ("E.U.R. to U.S.D.", "usd_to_eur", 2),
+    ("D.O.B. 1 P.I.N. 2", "dob_2_pin_1", 3),
+  )
+
+  expect compare(heading, name) == expected and compare(name, heading) == expected
+}
+
 test "a typo or an abbreviation only resembles the name" {
   (heading, name) = each(
     ("Adress", "address"),

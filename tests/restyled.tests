@@ -1,0 +1,67 @@
+// Random names, and headings that differ from them only in punctuation and plurals.
+
+import columnmatch { Field, Options, match_columns }
+import random
+import unicode
+
+// A word's singular and plural forms. Punctuation may come at each "·".
+const vocabulary: List<List<Text>> = [
+  ["manager", "managers", "manager's", "manager’s", "managerʼs", "managers'", "manager(s)"],
+  ["e·mail", "e·mails", "e·mail(s)", "e·mail[s]"],
+  ["d·o·b", "d·o·bs", "d·o·b's", "d·o·b(s)", "d·o·b.(s)"],
+  ["s·s·n", "s·s·ns"],
+  ["ad·dress", "ad·dresses", "ad·dress(es)", "ad·dress's"],
+  ["com·pany", "com·panies", "com·pany's", "com·pany(s)"],
+  ["tax", "taxes", "tax(es)"],
+  ["sale", "sales"],
+  ["es·ti·mate", "es·ti·mates"],
+  ["no", "nos", "no(s)"],
+  ["of"],
+  ["7"],
+]
+
+const inner_marks: List<Text> = ["", "", "-", ".", " "]
+const outer_marks: List<Text> = [" ", "_", "-", ". ", " / "]
+
+fn pick(edit rng: random.Rng, texts: [Text]) -> Text { texts[rng.below(texts.size)] }
+
+// Writes each word in one of its forms, and runs it into the next unless `is_parted` says not to.
+fn restyled(edit rng: random.Rng, words: [List<Text>], is_parted: [Bool]) -> Text {
+  var text = ""
+  for at, forms in words {
+    text.add(pick(edit rng, forms).replace("·", pick(edit rng, inner_marks)))
+    if is_parted[at] { text.add(pick(edit rng, outer_marks)) }
+  }
+
+  if rng.chance(0.5) { unicode.upper(text) } else { text }
+}
+
+// Each word's end shows in at least one of the two, or nothing would say that it's a word.
+fn two_styles(edit rng: random.Rng) -> (Text, Text) {
+  words = rng.sample(vocabulary, rng.between(1, 4))
+  ours = words.map(_ => rng.chance(0.7))
+  theirs = ours.map(is_parted => not is_parted or rng.chance(0.7))
+  (restyled(edit rng, words, ours), restyled(edit rng, words, theirs))
+}
+
+test "a field is never given or offered an exclusion in another style" (seed: Int) {
+  var rng = random.new(seed)
+  for _ in 0..20 {
+    (exclusion, heading) = two_styles(edit rng)
+    field = Field { name: heading, exclusions: [exclusion] }
+    matching = match_columns([field], [heading], [], [], Options { empty_score: 0, margin: 100 })
+    expect (exclusion, heading, matching.mapping.size, matching.close_calls.size)
+      == (exclusion, heading, 0, 0)
+  }
+}
+
+test "a name or an alias in another style is a confident match" (seed: Int) {
+  var rng = random.new(seed)
+  for _ in 0..20 {
+    (name, heading) = two_styles(edit rng)
+    for field in [Field { name }, Field { name: "x", aliases: [name] }] {
+      matching = match_columns([field], [heading], [])
+      expect (name, heading, matching.column_for(field.name)) == (name, heading, some(0))
+    }
+  }
+}
