@@ -29,6 +29,8 @@
 15. An exclusion that excludes none of an upload's headings changes nothing in its result.
 16. With the default options, a lookalike is never a confident match for a text, an integer, a number
     or a boolean.
+17. Unless it's pinned, a field is never given or offered a heading that differs from one of its
+    exclusions only in punctuation and plurals, as README.md reads them.
 
 ## Other rules that a user would notice
 - Exclusions change no score, so a pin on an excluded heading scores what it would without them.
@@ -52,6 +54,10 @@
 - An "s" is part of its word after an apostrophe, and in "#s", "No.s" and "I.D.s". Brackets may be round,
   square or curly, and may follow an abbreviation's point. "es" only makes a plural after s, x or h, so
   "Name(ES)" has two words. A number has no plural.
+- A plural has to end a word in the heading or in the name, so "MANAGERSEMAIL" is `manager_email` but not
+  `manageremail`. One letter has no plural, so "Qty XS" isn't `qty_x`, but initials such as "I.D." do.
+- Three or more neighbors are only read as one word if all the words are then the same. So "D.O.B. of
+  spouse" is `spouse_dob`, but has no word in common with `dob`.
 - A typo is one edit inside a word of five letters or more. Numbers in headings match exactly or not
   at all. Where both sides have numbers in a row, each such run is one number, so "Q1.2" isn't `q2_1`.
 - "Of", "the" and "number" are passed over in finding a number's word, so "#1 Adult #2 Child" starts with

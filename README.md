@@ -62,8 +62,8 @@ A field's `exclusions` are headings that it shouldn't take. Above, `email` has
 `exclusions: ["manager email"]`, so it isn't given or offered "Manager Email", even if that's the only
 column. It's matched among the other columns as usual, and other fields can still take that one.
 - A heading is *excluded* if an exclusion, taken as an alias, would make its column *named* for the field
-  (see below). So "MANAGER_EMAIL" and "Emails of the manager" are excluded too. A blank exclusion excludes
-  nothing.
+  (see below). So "MANAGER_EMAIL", "Manager E-mail(s)" and "Emails of the manager" are excluded too. A
+  blank exclusion excludes nothing.
 - An exclusion wins over the field's own name and aliases, and the column then isn't named for the field.
 - No score, option or memory gets past an exclusion. **A pin does,** since a person's pin is never
   overridden, but only for that upload. A remembered choice of an excluded heading is set aside.
@@ -176,11 +176,14 @@ Each pairing of a field and a column scores up to 100, and a field that stays em
 | The heading, against the closest of the name and aliases | Points |
 |-|-|
 | The same, apart from case, accents, spacing and punctuation | 50 |
-| The same words, apart from order, plurals, "of" and "the" | 45 |
+| The same words, apart from punctuation, order, plurals, "of" and "the" | 45 |
 | A typo, an abbreviation or an acronym | 32 |
 | One has "number of", and the other ends in "number" instead | At most 32 |
 | Extra words on one side, as in "Work email" for `email` | 17 to 29 |
 | Some words disagree, as in "Ship date" for `order_date` | 0 to 9 |
+
+Names, aliases and exclusions are all read in the same way. A heading may differ from one in both
+punctuation and plurals, so "V.A.T. Numbers" has the same words as `vat_number`.
 
 An "s" or "es" makes a plural only as part of its word, or in brackets straight after it, as in
 "Email(s)". In "Qty S", "Qty (S)" and "Sales ES" it's a word like any other.
@@ -325,6 +328,7 @@ A wrong answer would panic. That's the one `panic` that `stet add` reports.
 - That the search passes its check, on random tables of up to 30 fields and 30 columns and on one of
   60 by 60.
 - The scores: how headings are compared, which cells fit a type, and the points in the tables above.
+- That a heading is excluded if it differs from an exclusion only in punctuation and plurals.
 - That the results are in the order of the fields, and how tied candidates are ordered.
 - That shuffling the fields, the rows or the pins changes no match.
 - That pinning a suggestion disturbs no other match.

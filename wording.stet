@@ -1,6 +1,7 @@
 // Scores how much a heading reads like a field's name or alias.
 
 import unicode
+import ./letters { Letters }
 import ./words
 
 pub type Points = Int where 0 <= it <= 50
@@ -23,6 +24,11 @@ const similar_word_weight = 80
 const shortest_prefix = 3
 const shortest_misspelled_word = 5
 
+// How many neighbors may be read as one word, as "zip code" is. "D.O.B." takes more, which is only
+// allowed where it makes all the words the same. Otherwise `dob` would take "Spouse's D.O.B.".
+const usual_parts = 2
+const any_parts = Size.max_items()
+
 const fillers: List<Text> = ["of", "the"]
 
 // Words that trade sides of one of these turn a rate into its inverse.
@@ -35,7 +41,11 @@ pub type Phrase {
 
   // The spelling with nothing spelled out, since "ORDERNO" doesn't show that "no" is a word.
   typed_spelling: Text,
+  letters: Letters,
   initials: Text,
+
+  // The outline of the words, sorted so that their order doesn't show.
+  outline: List<u8>,
 
   // The words with each run of numbers made into one, as in "Q1.2", or none if there's no run.
   dotted: List<Text>?,
@@ -47,23 +57,27 @@ type Numbering = count | identifier | neither
 
 pub fn Phrase.new(text: Str) -> Phrase {
   typed = words.split(text)
-  all = typed.filter(word => not word.is_ending).map(word => words.spelled_out(word.text))
+  stems = typed.filter(word => not word.is_ending).map(word => word.text)
+  all = stems.map(word => words.spelled_out(word))
   kept = all.filter(word => not fillers.has(word))
   Phrase {
     dotted: with_runs_joined(kept),
     numbering: numbering_of(all),
+    outline: letters.outline(kept.join("")).sorted(),
     words: kept,
     spelling: run_together(typed.map(word => words.spelled_out(word.text))),
     typed_spelling: run_together(typed.map(word => word.text)),
+    letters: Letters(run_together(stems, " ")),
     initials: all.map(word => copy unicode.first_graphemes(word, 1)).join(""),
   }
 }
 
 // Keeps "E-mail" and "Email" the same, but "Q1.1" and "Q11" apart.
-fn run_together(all: [Text]) -> Text {
+fn run_together(all: [Text], joint: Str = "") -> Text {
   var joined = ""
   for at, word in all {
     if at > 0 and is_number(all[at - 1]) and is_number(word) { joined.add(".") }
+    if at > 0 { joined.add(joint) }
     joined.add(word)
   }
 
@@ -100,10 +114,22 @@ pub fn points(heading: Phrase, name: Phrase) -> Points {
   if heading.spelling.is_empty() or name.spelling.is_empty() { return 0 }
   if heading.spelling == name.spelling { return same_spelling }
   if heading.typed_spelling == name.typed_spelling { return same_spelling }
-  if is_acronym(heading, name) or is_acronym(name, heading) { return similar_words }
+  if letters.are_same(heading.letters, name.letters) { return same_words }
+  if heading.outline == name.outline and points_joining(heading, name, any_parts) == same_words {
+    return same_words
+  }
 
-  found = word_points(compared_words(heading, name), compared_words(name, heading))
-  if found >= most_disagreement and (is_renumbered(heading, name) or is_inverted(heading, name)) {
+  if is_acronym(heading, name) or is_acronym(name, heading) { return similar_words }
+  points_joining(heading, name, usual_parts)
+}
+
+fn points_joining(heading: Phrase, name: Phrase, most_parts: Size) -> Points {
+  claim result >= same_words or result <= similar_words
+
+  ours = compared_words(heading, name, most_parts)
+  theirs = compared_words(name, heading, most_parts)
+  found = word_points(ours, theirs)
+  if found >= most_disagreement and (is_renumbered(ours, theirs) or is_inverted(ours, theirs)) {
     return most_disagreement - 1
   }
 
@@ -118,11 +144,11 @@ table most_points(heading: Numbering, name: Numbering) -> Points {
 
 // Words may come in any order, but "Q1.2" isn't "Q2.1". A run on just one side may be chance, as in
 // "Q1 2024" and "2024 Q1".
-fn compared_words(phrase: Phrase, other: Phrase) -> List<Text> {
+fn compared_words(phrase: Phrase, other: Phrase, most_parts: Size) -> List<Str> {
   if phrase.dotted is some(ours) and other.dotted is some(theirs) {
-    compounded(ours, theirs)
+    compounded(ours, theirs, most_parts)
   } else {
-    compounded(phrase.words, other.words)
+    compounded(phrase.words, other.words, most_parts)
   }
 }
 
@@ -133,18 +159,18 @@ type Sided { word: Text, side: Size }
 type Move { from: Size, to: Size }
 
 // Two words have traded sides of a pivot, as in "EUR to USD" and "USD to EUR".
-fn is_inverted(heading: Phrase, name: Phrase) -> Bool {
+fn is_inverted(heading: [Str], name: [Str]) -> Bool {
   pivots.any(pivot => {
-    if not (name.words.has(pivot) and heading.words.has(pivot)) { return false }
-    var ours = sided(compared_words(heading, name), pivot)
-    var theirs = sided(compared_words(name, heading), pivot)
+    if not (name.has(pivot) and heading.has(pivot)) { return false }
+    var ours = sided(heading, pivot)
+    var theirs = sided(name, pivot)
     same = pair_in_order(edit ours, edit theirs, is_same_word)
     moves = same + pair_in_order(edit ours, edit theirs, is_similar_word)
     moves.any(a => moves.any(b => a.from < b.from and a.to > b.to))
   })
 }
 
-fn sided(all: [Text], pivot: Str) -> List<Sided> {
+fn sided(all: [Str], pivot: Str) -> List<Sided> {
   var found = List<Sided>(), side: Size = 0
   for word in all {
     if word == pivot { side += 1 } else { found.push(Sided { word, side }) }
@@ -177,15 +203,14 @@ fn pair_in_order(
 type Numbered { word: Text, number: Text }
 
 // Some word has a different number on each side, as in "Row 1 col 2" and "Row 2 col 1".
-fn is_renumbered(heading: Phrase, name: Phrase) -> Bool {
-  if not (name.words.any(is_number) and heading.words.any(is_number)) { return false }
-  ours = numbered_words(compared_words(heading, name))
-  theirs = numbered_words(compared_words(name, heading))
+fn is_renumbered(heading: [Str], name: [Str]) -> Bool {
+  if not (name.any(is_number) and heading.any(is_number)) { return false }
+  (ours, theirs) = (numbered_words(heading), numbered_words(name))
   only_theirs = without_shared(theirs, ours)
   without_shared(ours, theirs).any(a => only_theirs.any(b => is_alike(a.word, b.word)))
 }
 
-fn numbered_words(all: [Text]) -> List<Numbered> {
+fn numbered_words(all: [Str]) -> List<Numbered> {
   kept = all.filter(word => not says_number(word))
   cardinal = without_ordinal_endings(kept)
 
@@ -202,7 +227,7 @@ fn numbered_words(all: [Text]) -> List<Numbered> {
 }
 
 // A larger number is likely a year, as in "2024 Q1 Sales".
-fn do_numbers_lead(all: [Text]) -> Bool {
+fn do_numbers_lead(all: [Str]) -> Bool {
   all.first() is some(first)
     and is_below_100(first)
     and all.last() is some(last)
@@ -215,8 +240,8 @@ fn is_below_100(word: Str) -> Bool {
   is_number(word) and digits.first_items(max(digits.size - 2, 0)).all(digit => digit == 0)
 }
 
-fn without_ordinal_endings(all: [Text]) -> List<Text> {
-  var kept = List<Text>()
+fn without_ordinal_endings(all: [Str]) -> List<Str> {
+  var kept = List<Str>()
   for at, word in all {
     if all.get(at - 1) is some(number) and is_number(number) and word == ordinal_ending(number) {
       continue
@@ -244,7 +269,7 @@ fn without_shared(ours: [Numbered], theirs: [Numbered]) -> List<Numbered> {
 
 fn is_alike(a: Str, b: Str) -> Bool { is_same_word(a, b) or is_similar_word(a, b) }
 
-fn word_points(take ours: List<Text>, take theirs: List<Text>) -> Points {
+fn word_points(take ours: List<Str>, take theirs: List<Str>) -> Points {
   claim result >= same_words or result <= similar_words
 
   word_count = ours.size + theirs.size
@@ -264,36 +289,46 @@ fn word_points(take ours: List<Text>, take theirs: List<Text>) -> Points {
   }
 }
 
-// Joins two neighbors wherever the other phrase writes them as one word, as in "zip code".
-fn compounded(ours: [Text], theirs: [Text]) -> List<Text> {
-  var joined = List<Text>(), at = 0
+// Wherever the other phrase writes some neighbors as one word, as in "zip code", uses that word.
+fn compounded(ours: [Text], theirs: [Text], most_parts: Size) -> List<Str> {
+  var joined = List<Str>(), at = 0
   while at < ours.size {
     decreases ours.size - at
 
-    if ours.get(at + 1) is some(next) and theirs.any(word => is_compound(word, ours[at], next)) {
-      joined.push(ours[at] + next)
-      at += 2
-    } else {
-      joined.push(ours[at])
-      at += 1
+    run = ours[at..].first_items(most_parts)
+    var longest = ours[at][..], count = 1
+    for word in theirs {
+      if word.size <= ours[at].size or word.get(0) != ours[at].get(0) { continue }
+      parts = parts_of(word, run)
+      if parts > count { (longest, count) = (word, parts) }
     }
+
+    joined.push(longest)
+    at += count
   }
 
   joined
 }
 
-// The second has to supply some of the word, or "Qty S" would be a plural of "qty".
-fn is_compound(word: Str, first: Str, second: Str) -> Bool {
-  word.size > first.size
-    and word.starts_with(first)
-    and not is_number(word)
-    and is_same_word(word, first + second)
+// How many of the run's first words make up the word, or 0 if they don't. Each has to supply some
+// of it, or "Qty S" would be a plural of "qty".
+fn parts_of(word: Str, run: [Text]) -> Size {
+  claim result <= run.size
+
+  var rest = word, count: Size = 0
+  for at, part in run {
+    if at > 0 and is_same_word(word, run[..at + 1].join("")) { count = at + 1 }
+    rest = rest.strip_prefix(part) else break
+    if rest.is_empty() or is_number(word) { break }
+  }
+
+  count
 }
 
 // Pairs off words that match, removes them from both lists, and returns the number of pairs.
 fn remove_pairs(
-  edit ours: List<Text>,
-  edit theirs: List<Text>,
+  edit ours: List<Str>,
+  edit theirs: List<Str>,
   matches: fn(Str, Str) -> Bool,
 ) -> Int {
   claim result >= 0
@@ -310,7 +345,9 @@ fn remove_pairs(
   size_before - theirs.size
 }
 
-fn is_same_word(a: Str, b: Str) -> Bool { a == b or is_plural(a, b) or is_plural(b, a) }
+fn is_same_word(a: Str, b: Str) -> Bool {
+  a.get(0) == b.get(0) and (a == b or is_plural(a, b) or is_plural(b, a))
+}
 
 fn is_plural(word: Str, singular: Str) -> Bool {
   if singular.size < 2 { return false }

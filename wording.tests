@@ -108,6 +108,7 @@ test "ignoring punctuation doesn't make other words the same" {
     ("Qty XS", "qty_x", 5),
     ("AS400", "a400", 5),
     ("Items sold", "items_old", 5),
+    ("Class S", "classes", 25),
     ("Cost", "cot", 0),
     ("Qty X L S", "qty_xl", 27),
     ("Q1.1 totals", "q11_total", 5),

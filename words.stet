@@ -76,13 +76,13 @@ fn is_ending_of(stem: Piece, piece: Piece) -> Bool {
     "(" => piece.after.starts_with(")")
     "[" => piece.after.starts_with("]")
     "\{" => piece.after.starts_with("}")
-    "'" | "’" | "‘" | "`" => true
+    "'" | "’" | "ʼ" | "‘" | "`" => true
     "" => stem.text is "#" | "%" or (piece.text == "s" and ends_abbreviation(stem))
     else => false
   }
 }
 
-pub fn takes_es(singular: Str) -> Bool { singular.last_bytes(1) is "s" | "x" | "h" }
+pub fn takes_es(singular: [u8]) -> Bool { singular.last() is some('s' | 'x' | 'h') }
 
 // Its point doesn't end the word, as in "No.s" and "I.D.s".
 fn ends_abbreviation(piece: Piece) -> Bool {
@@ -107,12 +107,15 @@ fn with_numbers_apart(text: Str) -> Text {
 // Writes each comparison in one way, and as one character.
 fn with_single_signs(text: Str) -> Text {
   var written = copy text
-  for (spelling, sign) in sign_spellings { written = written.replace(spelling, sign) }
+  for (spelling, sign) in sign_spellings {
+    if written.contains(spelling) { written = written.replace(spelling, sign) }
+  }
+
   written
 }
 
 fn class_of(c: Char) -> Class {
-  if c is '\'' | '’' { return :apostrophe }
+  if c is '\'' | '’' | 'ʼ' { return :apostrophe }
 
   // These symbols and the currencies tell columns apart, as in "Discount %" and "Discount $".
   if c is '%' | '#' | '&' | '+' | '<' | '>' | '≤' | '≥' | '≠' { return :symbol }
@@ -141,6 +144,7 @@ pub table spelled_out(word: Str) -> Text {
   "#" or "no" or "nr" or "num" => "number"
   "nos" or "nrs" or "nums"     => "numbers"
   "%" or "pct"                 => "percent"
+  "pcts"                       => "percents"
   "&"                          => "and"
   else                         => word
 }

@@ -27,6 +27,13 @@ test "a heading that's full of \"to\" is compared with a rate" {
   expect matching.column_for("usd_to_eur") == 1
 }
 
+test "a heading that's full of possible plurals is compared with a name" {
+  headings: List<Text> = [each("ss ", "s", "yes(s) ").repeat(50_000) + "sizes", "Sizes"]
+  expect match_columns([Field { name: "s_size" }, Field { name: "size" }], headings, [])
+      .column_for("size")
+    == 1
+}
+
 data Sizes { fields: Size = 2, aliases: Size = 2, columns: Size = 2, heading_words: Size = 2 }
 
 // Each name has to be compared with each heading. No other two sizes should multiply, so here all

@@ -29,7 +29,16 @@ fn pick(edit rng: random.Rng, texts: [Text]) -> Text { texts[rng.below(texts.siz
 fn restyled(edit rng: random.Rng, words: [List<Text>], is_parted: [Bool]) -> Text {
   var text = ""
   for at, forms in words {
-    text.add(pick(edit rng, forms).replace("·", pick(edit rng, inner_marks)))
+    var form = pick(edit rng, forms)
+
+    // Otherwise the word before would take these letters for its plural, as in "TAXS.S.N".
+    if at > 0 and not is_parted[at - 1] {
+      for start in ["s", "es"] {
+        if form.starts_with("{start}·") { form = start + form.trim_prefix("{start}·") }
+      }
+    }
+
+    text.add(form.replace("·", pick(edit rng, inner_marks)))
     if is_parted[at] { text.add(pick(edit rng, outer_marks)) }
   }
 
