@@ -1,11 +1,11 @@
 # Notes
 
 ## Open questions
-- **May a person pin a field to a column whose heading it excludes?** Taken as yes. The ticket says that
-  a field is never matched to such a column, but doesn't mention pins, and rule 2 outranks it.
-- **Should such a pin last into later uploads?** Taken as no, since an exclusion holds "with or without a
-  memory". The pin is remembered, but its choice is set aside as `:heading_excluded` while the exclusion
-  stands, so that customer has to pin it each time.
+- **Should a range that leads a heading keep its numbers together?** Taken as no, since each leading number
+  belongs to the word after it. So "18 to 24 Age" disagrees with `age_18_to_24` about "to", and isn't
+  offered for it. "18-24 Age" is still `age_18_24`.
+- **Should "Unit S" be kept from `units`?** Taken as no. Its "S" is a word like any other, and any words
+  that run together into a name are spelled the same as it.
 
 ## Rules that must always hold
 1. No column feeds two fields.
@@ -33,6 +33,8 @@
     exclusions only in punctuation and plurals, as README.md reads them.
 
 ## Other rules that a user would notice
+- A pin on an excluded heading is remembered, but that choice is set aside for as long as the exclusion
+  stands.
 - Exclusions change no score, so a pin on an excluded heading scores what it would without them.
 - A dash in a heading is never a minus, and "no" is never a denial.
 - A required field with a close call is missing.
@@ -84,4 +86,5 @@
 - A heading is blank if it has only spaces and invisible characters. "-" and "N/A" aren't blank headings.
   Text with a choice about a blank heading isn't a memory.
 - If a field's kind changes, its column's cells are judged by the kind that it had at each time.
-  Whether a column was named for a skipped field likewise goes by the exclusions that it had at each time.
+  Whether a column was named for a skipped field likewise goes by the exclusions that it had at each time,
+  and by how headings were read then.
