@@ -1,51 +1,36 @@
 # Notes
 
-## Open questions
-- **Should a range that leads a heading keep its numbers together?** Taken as no, since each leading number
-  belongs to the word after it. So "18 to 24 Age" disagrees with `age_18_to_24` about "to", and isn't
-  offered for it. "18-24 Age" is still `age_18_24`.
-- **Should "Unit S" be kept from `units`?** Taken as no. Its "S" is a word like any other, and any words
-  that run together into a name are spelled the same as it.
-
 ## Rules that must always hold
+README.md defines *confident*, *named*, *lookalike* and *free*.
+
 1. No column feeds two fields.
-2. What a person pinned is never overridden. Pins that can't all be kept are refused.
+2. What a person pinned is never overridden, however badly it scores. Pins that can't all be kept are
+   refused.
 3. Around the pins, no other assignment scores better than the one that's chosen.
 4. A match is left open exactly when an assignment without it scores nearly as well.
-5. Shuffling the columns doesn't change which confident matches are made.
-6. Every required field that has no column is reported as missing, and no other is.
+5. Shuffling the columns doesn't change which confident matches are made, or which remembered choices
+   are applied.
+6. Every required field that has no column is reported as missing, even if it was skipped, and no other
+   field is.
 7. A refusal names a problem that the input has.
 8. Nothing in a heading or a cell makes the call panic or run forever.
-9. With the default options, a lookalike is never a confident match for a field while a column that's
-   named for that field is free. README.md defines those words.
-10. Every remembered choice is either applied, just as the same pin on today's column would be, or
-    reported as set aside. None is dropped silently, overrides a pin, or makes a match fail. In the
-    rules above, an applied choice counts as a pin.
-11. Shuffling the columns doesn't change which remembered choices are applied.
+9. With the default options, a lookalike is never a confident match for a text, an integer, a number or
+   a boolean. Nor is it for any other field while a column that's named for that field is free.
+10. A field is never offered a column whose heading it excludes, which covers any heading that differs
+    from an exclusion only in punctuation and plurals. It's never matched to one either, unless one of
+    today's pins pairs them. An exclusion that excludes none of an upload's headings has no effect on it.
+11. Every remembered choice is either applied, just as the same pin on today's column would be, or
+    reported as set aside. None is dropped silently, overrides a pin, gets past an exclusion or makes a
+    match fail. In rules 1 to 9, an applied choice counts as a pin.
 12. A memory that's saved as text and read back is the same memory, whatever its headings contain.
 13. A memory never holds a cell's contents, or two choices about one field or one heading.
-14. A field is never offered a column whose heading it excludes. It's never matched to one either,
-    unless one of today's pins pairs them. A remembered choice isn't enough.
-15. An exclusion that excludes none of an upload's headings changes nothing in its result.
-16. With the default options, a lookalike is never a confident match for a text, an integer, a number
-    or a boolean.
-17. Unless it's pinned, a field is never given or offered a heading that differs from one of its
-    exclusions only in punctuation and plurals, as README.md reads them.
 
 ## Other rules that a user would notice
-- A pin on an excluded heading is remembered, but that choice is set aside for as long as the exclusion
-  stands.
-- Exclusions change no score, so a pin on an excluded heading scores what it would without them.
-- A dash in a heading is never a minus, and "no" is never a denial.
-- A required field with a close call is missing.
-- The margin is 10 by default.
 - Cells alone never make a confident match by default. Addresses headed "Referrer" are only suggested
   for `email`.
-- When assignments tie exactly, which one supplies the suggestions may depend on the columns' order.
 - Of candidates with the same shortfall, the suggestion comes first, and then the higher score.
 - A close call has no suggestion if the best assignment leaves its field empty.
 - A pin names its field exactly, case included. Repeating a pin is harmless.
-- A pinned match is kept however badly it scores. A required field that's skipped is missing.
 - The headings say how many columns there are. A short row's absent cells are blank, and a long row's
   extra cells are ignored. A table with no heading row is passed with blank headings.
 - A cell is trimmed. Its invisible characters are ignored, and so is the kind of each space or dash.

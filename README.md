@@ -61,6 +61,7 @@ million fields, though memory would usually run out first.
 A field's `exclusions` are headings that it shouldn't take. Above, `email` has
 `exclusions: ["manager email"]`, so it isn't given or offered "Manager Email", even if that's the only
 column. It's matched among the other columns as usual, and other fields can still take that one.
+Exclusions change no score, so a pin on an excluded heading scores what it would without them.
 - A heading is *excluded* if an exclusion, taken as an alias, would make its column *named* for the field
   (see below). So "MANAGER_EMAIL", "Manager E-mail(s)" and "Emails of the manager" are excluded too. A
   blank exclusion excludes nothing.
@@ -242,6 +243,8 @@ Scores are a guess from spelling, and know nothing of meaning. These are among t
 - In a heading that starts with a word, such as "Rate 1 Adult 2 Child", numbers go with the word before
   them. So that one is a confident match for `rate_adult_2_child_1`, and isn't offered for
   `rate_adult_1_child_2`.
+- A range that leads a heading doesn't keep its numbers together. So "18 to 24 Age" isn't offered for
+  `age_18_to_24`, though "18-24 Age" matches `age_18_24`.
 - The order of words goes unnoticed in a heading such as "EUR/USD", which has no "to" or "per". It's a
   confident match for `usd_eur`.
 
