@@ -1,7 +1,7 @@
 // Fields that rule out some headings.
 
 import columnmatch { Candidate, Field, Match, Matching, Options, SetAside, match_columns }
-import ./months { Column, Month, addresses }
+import ./helpers/months { Column, Month, addresses }
 
 const email = Field {
   name: "email",

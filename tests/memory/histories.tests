@@ -5,7 +5,7 @@ import columnmatch {
   Field, Kind, MatchingWithMemory, Memory, Pin, Reason, RememberedChoice, SetAside,
 }
 import random
-import ./months { Column, Month }
+import ../helpers/months { Column, Month }
 
 const known_headings: List<Text> = [
   "Email",

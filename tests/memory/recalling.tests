@@ -4,7 +4,7 @@ import columnmatch {
   Field, Match, Matching, MatchingWithMemory, Memory, Pin, Problem, Reason, RememberedChoice,
   SetAside,
 }
-import ./months { Column, Month, addresses, january, january_memory, january_pins }
+import ../helpers/months { Column, Month, addresses, january, january_memory, january_pins }
 
 const email: RememberedChoice = :pair("email", "Work E-mail")
 const amount: RememberedChoice = :pair("amount", "Amount (GBP)")

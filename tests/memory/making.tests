@@ -1,7 +1,7 @@
 // Making a memory from an upload's pins.
 
 import columnmatch { Memory, Pin, Problem, RememberedChoice }
-import ./months { Month, addresses, january, january_memory, january_pins }
+import ../helpers/months { Month, addresses, january, january_memory, january_pins }
 
 const email: RememberedChoice = :pair("email", "Work E-mail")
 const amount: RememberedChoice = :pair("amount", "Amount (GBP)")

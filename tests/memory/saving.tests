@@ -1,7 +1,7 @@
 // A memory as text.
 
 import columnmatch { Memory, UnreadableMemory }
-import ./months { addresses, january, january_memory, january_pins }
+import ../helpers/months { addresses, january, january_memory, january_pins }
 
 // Customers' memories are stored like this, so later versions have to go on reading it.
 const january_text = `{"remembered_choices":[`
