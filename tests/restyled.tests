@@ -3,6 +3,7 @@
 import columnmatch { Field, Options, match_columns }
 import random
 import unicode
+import ./helpers/drawing { pick }
 
 // A word's singular and plural forms. Punctuation may come at each "·".
 const vocabulary: List<List<Text>> = [
@@ -22,8 +23,6 @@ const vocabulary: List<List<Text>> = [
 
 const inner_marks: List<Text> = ["", "", "-", ".", " "]
 const outer_marks: List<Text> = [" ", "_", "-", ". ", " / "]
-
-fn pick(edit rng: random.Rng, texts: [Text]) -> Text { texts[rng.below(texts.size)] }
 
 // Writes each word in one of its forms, and runs it into the next unless `is_parted` says not to.
 fn restyled(edit rng: random.Rng, words: [List<Text>], is_parted: [Bool]) -> Text {

@@ -4,6 +4,7 @@
 import columnmatch { Field, Matching, Options, Pin, match_columns }
 import random
 import ../exhaustive { all_assignments }
+import ./helpers/drawing { moved_pins, pick, random_order, random_pins }
 
 const known_fields: List<Field> = [
   Field { name: "email", kind: :email, is_required: true },
@@ -60,35 +61,13 @@ fn random_upload(edit rng: random.Rng, max_fields: Int, max_columns: Int) -> Upl
     Options { empty_score: rng.between(0, 100), margin: [0, 3, 25, 100][rng.below(4)] }
   }
 
-  pins = random_pins(edit rng, fields, headings.size)
+  pins = random_pins(edit rng, fields, headings.size, rarity: 3)
   Upload { fields, headings, rows, pins, options }
 }
 
 // Leans toward the limit, since a tiny table has no rivals.
 fn random_size(edit rng: random.Rng, limit: Int) -> Size {
   if rng.chance(0.7) { limit } else { rng.between(0, limit) }
-}
-
-fn pick(edit rng: random.Rng, texts: [Text]) -> Text { texts[rng.below(texts.size)] }
-
-fn random_pins(edit rng: random.Rng, fields: [Field], column_count: Size) -> List<Pin> {
-  var free = random_order(edit rng, column_count), pins = List<Pin>()
-  for field in fields {
-    match rng.below(12) {
-      0 | 1 => if free.pop() is some(column) { pins.push(:pair(field.name, column)) }
-      2 => if free.pop() is some(column) { pins.push(:skip_column(column)) }
-      3 => pins.push(:skip_field(field.name))
-      else => {}
-    }
-  }
-
-  pins
-}
-
-fn random_order(edit rng: random.Rng, size: Size) -> List<Int> {
-  var order = List.filled_by(size, at => Int(at))
-  rng.shuffle(edit order)
-  order
 }
 
 fn Upload.matched(self) -> Matching { match_columns(@fields, @headings, @rows, @pins, @options) }
@@ -99,11 +78,7 @@ fn Upload.shuffled(self, order: [Int]) -> Upload {
     ..self,
     headings: order.map(column => @headings[column]),
     rows: @rows.map(row => order.map(column => row[column])),
-    pins: @pins.map(pin => match pin {
-      :pair(field, column) => Pin.pair(field, order.find(column) else panic("not a column"))
-      :skip_column(column) => Pin.skip_column(order.find(column) else panic("not a column"))
-      :skip_field(_) => pin
-    }),
+    pins: moved_pins(@pins, order),
   }
 }
 

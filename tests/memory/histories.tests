@@ -5,6 +5,7 @@ import columnmatch {
   Field, Kind, MatchingWithMemory, Memory, Pin, Reason, RememberedChoice, SetAside,
 }
 import random
+import ../helpers/drawing { moved_pins, pick, random_order, random_pins }
 import ../helpers/months { Column, Month }
 
 const known_headings: List<Text> = [
@@ -55,8 +56,6 @@ table fits(kind: Kind, cell: Str) -> Bool {
   _       | _                 => false
 }
 
-fn pick(edit rng: random.Rng, texts: [Text]) -> Text { texts[rng.below(texts.size)] }
-
 // Keeps most of the last upload's headings, in a new order and with new cells.
 fn next_month(edit rng: random.Rng, last: Month) -> Month {
   fields = [
@@ -84,23 +83,9 @@ fn next_month(edit rng: random.Rng, last: Month) -> Month {
   }
 }
 
-fn random_order(edit rng: random.Rng, size: Size) -> List<Int> {
-  var order = List.filled_by(size, at => Int(at))
-  rng.shuffle(edit order)
-  order
-}
-
-fn random_pins(edit rng: random.Rng, month: Month) -> List<Pin> {
-  var free = random_order(edit rng, month.columns.size), pins = List<Pin>()
-  for field in month.fields {
-    match rng.below(8) {
-      0 | 1 => if free.pop() is some(column) { pins.push(:pair(field.name, column)) }
-      2 => if free.pop() is some(column) { pins.push(:skip_column(column)) }
-      3 => pins.push(:skip_field(field.name))
-      else => {}
-    }
-  }
-
+// A person may make the same choice twice.
+fn pins_with_repeats(edit rng: random.Rng, month: Month) -> List<Pin> {
+  pins = random_pins(edit rng, month.fields, month.columns.size, rarity: 2)
   pins + rng.sample(pins, min(pins.size, rng.below(2)))
 }
 
@@ -216,7 +201,7 @@ test "month after month, the memory and the match are the model's" (seed: Int) {
   var rng = random.new(seed), memory = Memory(), history = List<Past>(), month = no_upload
   for _ in 0..12 {
     month = next_month(edit rng, month)
-    pins = random_pins(edit rng, month)
+    pins = pins_with_repeats(edit rng, month)
     expect month.matched_with(memory, pins) == modeled(history, month, pins)
 
     memory = Memory.from_text(month.remembered(pins, memory).to_text())
@@ -230,7 +215,7 @@ fn random_run(edit rng: random.Rng) -> (Memory, Month) {
   var memory = Memory(), month = no_upload
   for _ in 0..4 {
     month = next_month(edit rng, month)
-    memory = month.remembered(random_pins(edit rng, month), memory)
+    memory = month.remembered(pins_with_repeats(edit rng, month), memory)
   }
 
   (memory, next_month(edit rng, month))
@@ -239,16 +224,11 @@ fn random_run(edit rng: random.Rng) -> (Memory, Month) {
 test "shuffling the columns changes no applied choice, and no match" (seed: Int) {
   var rng = random.new(seed)
   (memory, month) = random_run(edit rng)
-  pins = random_pins(edit rng, month)
+  pins = pins_with_repeats(edit rng, month)
   order = random_order(edit rng, month.columns.size)
-  moved_pins = pins.map(pin => match pin {
-    :pair(field, column) => Pin.pair(field, order.find(column) else panic("not a column"))
-    :skip_column(column) => Pin.skip_column(order.find(column) else panic("not a column"))
-    :skip_field(_) => pin
-  })
-
   shuffled = Month { ..month, columns: order.map(column => month.columns[column]) }
-  (before, after) = (month.matched_with(memory, pins), shuffled.matched_with(memory, moved_pins))
+  before = month.matched_with(memory, pins)
+  after = shuffled.matched_with(memory, moved_pins(pins, order))
   expect after.set_aside == before.set_aside and after.remembered == before.remembered
   expect after.matching.mapping.map((field, found) => "{field}={order[found.column]}")
     == before.matching.mapping.map((field, found) => "{field}={found.column}")
@@ -259,7 +239,7 @@ test "with a memory too, an exclusion that excludes none of the headings changes
 ) {
   var rng = random.new(seed)
   (memory, month) = random_run(edit rng)
-  pins = random_pins(edit rng, month)
+  pins = pins_with_repeats(edit rng, month)
   fields = month.fields.map(field => {
     exclusions = field.exclusions.filter(
       each => month.headings().any(heading => excludes(each, plain(heading)))
@@ -276,7 +256,7 @@ test "the random uploads have remembered matches, and meet every reason" {
   var rng = random.new(1)
   results = List.filled_by(1_000, _ => {
     (memory, month) = random_run(edit rng)
-    month.matched_with(memory, random_pins(edit rng, month))
+    month.matched_with(memory, pins_with_repeats(edit rng, month))
   })
 
   expect results.count(each => not each.remembered.is_empty()) >= 50
