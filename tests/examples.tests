@@ -3,19 +3,8 @@
 import columnmatch {
   Candidate, CloseCall, Field, Kind, Match, Matching, Options, Pin, Problem, match_columns,
 }
-
-const email = Field { name: "email", kind: :email, is_required: true }
-const first_name = Field { name: "first_name", aliases: ["given name"], is_required: true }
-const last_name = Field { name: "last_name", aliases: ["surname"] }
-const quantity = Field { name: "quantity", kind: :integer }
-
-fn settled(matching: Matching) -> List<Text> {
-  matching.mapping.map((field, found) => "{field}={found.column}")
-}
-
-fn offered(matching: Matching) -> List<Text> {
-  matching.close_calls.map(call => "{call.field}={call.candidates.map(each => each.column)}")
-}
+import ./helpers/fields { email, first_name, last_name, quantity }
+import ./helpers/outcomes { outcome }
 
 test "names and aliases are matched, an abbreviation is offered, and other columns are left alone" {
   matching = match_columns(
@@ -24,10 +13,10 @@ test "names and aliases are matched, an abbreviation is offered, and other colum
     [["3", "Lee", "rush", "ann@example.com", "Ann"], ["1,200", "Roy", "", "N/A", "Bo"]],
   )
 
-  expect settled(matching) == ["email=3", "first_name=4", "last_name=1"]
-  expect matching.mapping.get("email") == Match { column: 3, score: 69 }
+  expect outcome(matching)
+    == ["email=3 at 69", "first_name=4 at 75", "last_name=1 at 75", "quantity? 0 at 60"]
   expect matching.column_for("last_name") == 1
-  expect offered(matching) == ["quantity=[0]"] and matching.missing.is_empty()
+  expect matching.missing.is_empty()
 }
 
 test "two columns that suit a field about equally are a close call" {
@@ -44,7 +33,7 @@ test "two columns that suit a field about equally are a close call" {
 
 test "two fields that want one column are both close calls, and it's suggested for one" {
   matching = match_columns([first_name, last_name], ["Name"], [["Ann Lee"]])
-  expect offered(matching) == ["first_name=[0]", "last_name=[0]"]
+  expect outcome(matching) == ["first_name? 0 at 50", "last_name? 0 at 50"]
   expect matching.close_calls.filter_map(call => call.suggestion) == [0]
 }
 
@@ -54,7 +43,8 @@ test "a repeated heading is a tie, even with no margin" {
 }
 
 test "the cells decide between two columns with one heading" {
-  expect settled(match_columns([email], ["Email", "Email"], [["yes", "a@b.co"]])) == ["email=1"]
+  expect outcome(match_columns([email], ["Email", "Email"], [["yes", "a@b.co"]]))
+    == ["email=1 at 100"]
 }
 
 test "a column stops being a rival once it's clearly another field's" {
@@ -62,7 +52,8 @@ test "a column stops being a rival once it's clearly another field's" {
   rows: List<List<Text>> = [["a@b.co", "c@d.co"]]
   billing = Field { name: "billing_email", kind: :email }
   expect match_columns([email], headings, rows).mapping.is_empty()
-  expect settled(match_columns([email, billing], headings, rows)) == ["email=0", "billing_email=1"]
+  expect outcome(match_columns([email, billing], headings, rows))
+    == ["email=0 at 69", "billing_email=1 at 100"]
 }
 
 test "cells alone only make a suggestion" {
@@ -72,7 +63,7 @@ test "cells alone only make a suggestion" {
 
 test "the right heading over cells of which half don't fit only makes a suggestion" {
   matching = match_columns([email], ["Email"], [["ann@example.com"], ["yes"]])
-  expect matching.mapping.is_empty() and offered(matching) == ["email=[0]"]
+  expect outcome(matching) == ["email? 0 at 60"]
 }
 
 test "a lookalike heading is never a confident match" {
@@ -96,14 +87,14 @@ test "a date's weekday or time doesn't hand its field to another column" {
   field = Field { name: "order_date", kind: :date }
   cell = each("Friday, January 5, 2024", "2024-01-05 09:30:00 EST", "1/5/24 9:30 a.m.")
   matching = match_columns([field], ["Order date", "Previous order date"], [[cell, "2023-12-01"]])
-  expect settled(matching) == ["order_date=0"]
+  expect outcome(matching) == ["order_date=0 at 100"]
 }
 
 test "a web address without its scheme doesn't hand its field to another column" {
   field = Field { name: "website", kind: :url }
   cell = each("example.com?ref=1", "example.com:8080/shop")
   matching = match_columns([field], ["Website", "Old website"], [[cell, "example.org"]])
-  expect settled(matching) == ["website=0"]
+  expect outcome(matching) == ["website=0 at 100"]
 }
 
 test "characters that a person can't tell from plain ones don't hand a field to another column" {
@@ -114,7 +105,7 @@ test "characters that a person can't tell from plain ones don't hand a field to 
   )
 
   matching = match_columns([Field { name: "call", kind }], ["Call", "Last call"], [[cell, other]])
-  expect settled(matching) == ["call=0"]
+  expect outcome(matching) == ["call=0 at 100"]
 }
 
 test "a heading whose numbers have traded places isn't the field" {
@@ -141,7 +132,7 @@ test "a rate and its inverse each get their own column" {
   ]
   rows: List<List<Text>> = [["1.08", "0.93"], ["1.09", "0.92"]]
   matching = match_columns(fields, ["EUR to USD", "USD to EUR"], rows)
-  expect settled(matching) == ["usd_to_eur=1", "eur_to_usd=0"]
+  expect outcome(matching) == ["usd_to_eur=1 at 80", "eur_to_usd=0 at 80"]
 }
 
 test "any other change of order is harmless" {
@@ -161,7 +152,7 @@ test "a heading with the opposite comparison isn't the field" {
 
 test "an apostrophe keeps two numbers apart" {
   fields = [Field { name: "q1_24" }, Field { name: "q124" }]
-  expect settled(match_columns(fields, ["Q1'24"], [])) == ["q1_24=0"]
+  expect outcome(match_columns(fields, ["Q1'24"], [])) == ["q1_24=0 at 75"]
 }
 
 test "a name in capitals with no spaces is matched" {
@@ -175,7 +166,7 @@ test "only required fields are missing" {
 }
 
 test "there may be no rows, no columns or no fields" {
-  expect settled(match_columns([email], ["Email"], [])) == ["email=0"]
+  expect outcome(match_columns([email], ["Email"], [])) == ["email=0 at 75"]
   expect match_columns([email], [], [["a@b.co"]]).missing == ["email"]
   expect match_columns([], ["Email"], []).mapping.is_empty()
 }
@@ -186,7 +177,7 @@ test "by default a column has to beat 50, and 10 points behind is nearly as well
 
 test "a lower empty score lets cells alone decide" {
   options = Options { empty_score: 35 }
-  expect settled(match_columns([email], [""], [["a@b.co"]], options: options)) == ["email=0"]
+  expect outcome(match_columns([email], [""], [["a@b.co"]], options: options)) == ["email=0 at 50"]
 }
 
 test "two fields can't share a name" {
@@ -196,8 +187,8 @@ test "two fields can't share a name" {
 test "a pin settles a close call" {
   matching =
     match_columns([first_name, last_name], ["Name", "Surname"], [], [:pair("first_name", 0)])
-  expect matching.mapping.get("first_name") == Match { column: 0, score: 50, is_pinned: true }
-  expect settled(matching) == ["first_name=0", "last_name=1"] and matching.missing.is_empty()
+  expect outcome(matching) == ["first_name=0 at 50 pinned", "last_name=1 at 75"]
+  expect matching.missing.is_empty()
 }
 
 test "a pin holds against a perfect match, which isn't offered either" {
@@ -209,7 +200,8 @@ test "a pin holds against a perfect match, which isn't offered either" {
     Options { margin: each(10, 100) },
   )
 
-  expect settled(matching) == ["quantity=0"] and matching.missing == ["email"]
+  expect matching.mapping.keys() == ["quantity"] and matching.column_for("quantity") == 0
+  expect matching.missing == ["email"]
   expect matching.close_calls.all(call => call.candidates.all(each => each.column == 1))
 }
 
@@ -226,7 +218,7 @@ test "a skipped field stays empty, and is missing if it's required" {
 
 test "a pin may be repeated" {
   pins: List<Pin> = [:pair("email", 0), :pair("email", 0)]
-  expect settled(match_columns([email], ["A"], [], pins)) == ["email=0"]
+  expect outcome(match_columns([email], ["A"], [], pins)) == ["email=0 at 25 pinned"]
 }
 
 test "pins that contradict each other are refused" {

@@ -5,65 +5,55 @@ import columnmatch {
   SetAside,
 }
 import ../helpers/months { Column, Month, addresses, january, january_memory, january_pins }
+import ../helpers/outcomes { outcome_with_memory }
 
 const email: RememberedChoice = :pair("email", "Work E-mail")
 const amount: RememberedChoice = :pair("amount", "Amount (GBP)")
 const no_phone: RememberedChoice = :skip_field("phone")
 const phones: List<Text> = ["555 010 0100", "555 010 0101"]
 
-fn settled(result: MatchingWithMemory) -> List<Text> {
-  result.matching.mapping.map((field, found) => {
-    pinned = if found.is_pinned { " pinned" } else { "" }
-    remembered = if result.remembered.has(field) { " remembered" } else { "" }
-    "{field}={found.column}{pinned}{remembered}"
-  })
-}
-
-fn offered(result: MatchingWithMemory) -> List<Text> {
-  result.matching.close_calls.map(call => {
-    "{call.field}={call.candidates.map(each => each.column).sorted()}"
-  })
-}
-
 fn aside(choice: RememberedChoice, reason: Reason) -> SetAside { SetAside { choice, reason } }
 
 test "choices follow their headings when the columns move" {
   month = Month { ..january, columns: january.columns.reversed() }.renaming(4, " WORK E-MAIL ")
   result = month.matched_with(Memory.from_text(january_memory().to_text()))
-  expect settled(result) == ["email=4 remembered", "amount=2 remembered", "city=0"]
-  expect offered(result) == [] and result.matching.missing == [] and result.set_aside == []
+  expect outcome_with_memory(result)
+    == ["email=4 at 69 remembered", "amount=2 at 55 remembered", "city=0 at 75"]
+  expect result.matching.missing == [] and result.set_aside == []
 }
 
 test "a renamed column isn't followed" {
   result = january.renaming(2, "Amount (EUR)").matched_with(january_memory())
   expect result.set_aside == [aside(amount, :heading_absent)]
-  expect settled(result) == ["email=0 remembered", "city=4"]
-  expect offered(result) == ["amount=[2]"] and result.matching.missing == ["amount"]
+  expect outcome_with_memory(result)
+    == ["email=0 at 69 remembered", "city=4 at 75", "amount? 2 at 55"]
+  expect result.matching.missing == ["amount"]
 }
 
 test "a repeated heading is left to a person" {
   result = january.adding("Work E-mail", addresses).matched_with(january_memory())
   expect result.set_aside == [aside(email, :heading_repeated)]
-  expect settled(result) == ["amount=2 remembered", "city=4"]
-  expect offered(result) == ["email=[0, 1, 5]"]
+  expect outcome_with_memory(result)
+    == ["amount=2 at 55 remembered", "city=4 at 75", "email? 0 at 69, 1 at 69, 5 at 69"]
 }
 
 test "a choice is set aside once its field is gone" {
   month = Month { ..january, fields: january.fields.filter(field => field.name != "amount") }
   result = month.matched_with(january_memory())
   expect result.set_aside == [aside(amount, :field_not_declared)]
-  expect settled(result) == ["email=0 remembered", "city=4"] and offered(result) == []
+  expect outcome_with_memory(result) == ["email=0 at 69 remembered", "city=4 at 75"]
 }
 
 test "today's pin beats a choice, and takes its place in the next memory" {
   month = january.dropping(2)
   result = month.matched_with(january_memory(), [:pair("email", 1)])
-  expect settled(result) == ["email=1 pinned", "city=3"]
+  expect outcome_with_memory(result) == ["email=1 at 69 pinned", "city=3 at 75"]
   expect result.set_aside == [aside(email, :pinned_today), aside(amount, :heading_absent)]
 
   later = january.matched_with(month.remembered([:pair("email", 1)], january_memory()))
-  expect settled(later) == ["email=1 remembered", "amount=2 remembered", "city=4"]
-  expect offered(later) == [] and later.set_aside == []
+  expect outcome_with_memory(later)
+    == ["email=1 at 69 remembered", "amount=2 at 55 remembered", "city=4 at 75"]
+  expect later.set_aside == []
 }
 
 test "any pin about a choice's field or column sets it aside, even one that agrees" {
@@ -77,7 +67,7 @@ test "any pin about a choice's field or column sets it aside, even one that agre
 test "a choice is set aside when its cells stop fitting" {
   result = january.refilling(2, ["paid", "due"]).matched_with(january_memory())
   expect result.set_aside == [aside(amount, :cells_changed)]
-  expect result.matching.missing == ["amount"] and offered(result) == []
+  expect result.matching.missing == ["amount"] and result.matching.close_calls == []
 }
 
 test "a choice is applied if its cells are blank, if one still fits, or if none ever did" {
@@ -103,7 +93,8 @@ test "one fitting cell among many is enough to notice a change" {
 test "a column that's newly named for a field ends its skip, but not its pair" {
   result = january.adding("Phone", phones).adding("Email", addresses).matched_with(january_memory())
   expect result.set_aside == [aside(no_phone, :named_column_appeared)]
-  expect settled(result) == ["email=0 remembered", "amount=2 remembered", "phone=5", "city=4"]
+  expect outcome_with_memory(result)
+    == ["email=0 at 69 remembered", "amount=2 at 55 remembered", "phone=5 at 100", "city=4 at 75"]
 }
 
 test "a named column that's spoken for ends a skip too, until the field is skipped again" {
@@ -124,8 +115,9 @@ test "a field stays skipped if its named column was there, or if a mere lookalik
     january.adding("Work phone", phones).matched_with(january_memory()),
   )
 
-  expect settled(result) == ["email=0 remembered", "amount=2 remembered", "city=4"]
-  expect offered(result) == [] and result.set_aside == []
+  expect outcome_with_memory(result)
+    == ["email=0 at 69 remembered", "amount=2 at 55 remembered", "city=4 at 75"]
+  expect result.set_aside == []
 }
 
 test "a skipped heading stays skipped until it's pinned" {
@@ -133,24 +125,26 @@ test "a skipped heading stays skipped until it's pinned" {
   memory = first.remembered([:skip_column(0)])
   next = Month { ..first, columns: [january.columns[4], first.columns[0]] }
   result = next.matched_with(memory)
-  expect settled(result) == [] and offered(result) == [] and result.set_aside == []
+  expect outcome_with_memory(result) == [] and result.set_aside == []
   expect result.matching.missing == ["email"]
 
   pinned = next.matched_with(memory, [:pair("email", 1)])
-  expect settled(pinned) == ["email=1 pinned"]
+  expect outcome_with_memory(pinned) == ["email=1 at 69 pinned"]
   expect pinned.set_aside == [aside(:skip_heading("Manager Email"), :pinned_today)]
 }
 
 test "a field that was last pinned to a blank heading is open again" {
   memory = january.adding("", addresses).remembered([:pair("email", 5)], january_memory())
-  expect offered(january.matched_with(memory)) == ["email=[0, 1]"]
+  expect outcome_with_memory(january.matched_with(memory))
+    == ["amount=2 at 55 remembered", "city=4 at 75", "email? 0 at 69, 1 at 69"]
 }
 
 test "a heading that's full of marks is saved, and followed" {
   month = january.renaming(0, "a\"b\\c,d\te\nf€g")
   memory = month.remembered([:pair("email", 0)])
   expect Memory.from_text(memory.to_text()) == memory
-  expect settled(month.matched_with(Memory.from_text(memory.to_text()))).has("email=0 remembered")
+  expect outcome_with_memory(month.matched_with(Memory.from_text(memory.to_text())))
+    .has("email=0 at 50 remembered")
 }
 
 test "a match with an empty memory is a match with none" {
