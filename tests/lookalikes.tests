@@ -1,12 +1,12 @@
-// A column that's named for a field, beside one whose heading only looks like it.
+// Columns whose headings only look like a field's name, alone or beside one that's named for it.
 
 import columnmatch { Field, Kind, Match, Matching, match_columns }
+import ./helpers/fields { email, integer, match_headings, number, quantity }
+import ./helpers/outcomes { outcome }
 
 const order_date = Field { name: "order_date", kind: :date, is_required: true }
 const order_headings: List<Text> = ["Order date", "Previous order date"]
 const serial_rows: List<List<Text>> = [["46027", "2025-11-03"], ["46028", "2025-12-01"]]
-
-const email = Field { name: "email", kind: :email }
 
 // Expects the only field to be left open, with just these columns as its candidates.
 fn expect_open(matching: Matching, columns: [Int]) {
@@ -78,6 +78,48 @@ test "a lookalike beats an unrelated heading" {
 
 test "a named column in which nothing fits is only a candidate" {
   expect_open(match_columns([email], ["Email"], [["yes"], ["no"]]), [0])
+}
+
+test "a lookalike heading is never a confident match" {
+  (field, heading, cell) = each(
+    (Field { name: "country" }, "County", "Kent"),
+    (Field { name: "name" }, "Company name", "Acme"),
+    (Field { name: "order_date", kind: :date }, "Ship date", "2026-01-05"),
+    (Field { name: "billing_address_line" }, "Shipping address line", "1 High St"),
+    (email, "Email opt-in", "yes"),
+    (quantity, "ID", "17"),
+    (Field { name: "amount", kind: :number }, "Tax amount", "3.50"),
+    (Field { name: "order_id", kind: :integer }, "Parent order ID", "17"),
+    (Field { name: "q2_1" }, "Q1.2", "Agree"),
+    (Field { name: "active", kind: :boolean }, "Not active", "yes"),
+  )
+
+  expect match_columns([field], [heading], [[cell]]).mapping.is_empty()
+}
+
+test "a chance resemblance is only a close call for a column of numbers" {
+  expect outcome(
+    match_headings([number("price_with_vat")], ["Price without VAT", "Price incl. VAT"])
+  ) == ["price_with_vat? 0 at 60"]
+
+  (field, heading): (Field, Text) = each(
+    (integer("order_id"), "Orders invoiced"),
+    (number("dose_mg"), "Dose (mcg)"),
+    (number("tax"), "TAXRATE"),
+    (quantity, "Qty"),
+    (Field { name: "active", kind: :boolean }, "Actv"),
+  )
+
+  expect outcome(match_headings([field], [heading])) == ["{field.name}? 0 at 60"]
+}
+
+test "an alias, a named column, an extra word and a date aren't held to the limit on numbers" {
+  aliased = Field { ..quantity, aliases: ["qty"] }
+  expect outcome(match_headings([aliased], ["Qty"])) == ["quantity=0 at 80"]
+  expect outcome(match_columns([aliased], ["Quantity"], [["abc"]])) == ["quantity? 0 at 52"]
+  expect outcome(match_headings([number("tax")], ["TAX RATE"])) == ["tax? 0 at 55"]
+  expect outcome(match_headings([Field { name: "order_date", kind: :date }], ["Order Dt"]))
+    == ["order_date=0 at 70"]
 }
 
 // Each type with a cell that fits it. Few columns would fit these by chance.

@@ -1,10 +1,9 @@
 // Matching a later upload with a memory.
 
 import columnmatch {
-  Field, Match, Matching, MatchingWithMemory, Memory, Pin, Problem, Reason, RememberedChoice,
-  SetAside,
+  Match, Matching, MatchingWithMemory, Memory, Pin, Problem, Reason, RememberedChoice, SetAside,
 }
-import ../helpers/months { Column, Month, addresses, january, january_memory, january_pins }
+import ../helpers/months { Month, addresses, january, january_memory, january_pins }
 import ../helpers/outcomes { outcome_with_memory }
 
 const email: RememberedChoice = :pair("email", "Work E-mail")

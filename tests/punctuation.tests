@@ -1,9 +1,35 @@
-// Random names, and headings that differ from them only in punctuation and plurals.
+// Headings that differ from a name or an exclusion in punctuation, and perhaps in plurals too.
 
 import columnmatch { Field, Options, match_columns }
 import random
 import unicode
 import ./helpers/drawing { pick }
+import ./helpers/fields { integer, match_headings }
+import ./helpers/outcomes { outcome }
+
+test "a name in capitals with no spaces is matched" {
+  (name, heading) = each(("order_no", "ORDERNO"), ("num_items", "NUMITEMS"), ("noshow", "No-show"))
+  expect match_columns([Field { name }], [heading], []).column_for(name) == 0
+}
+
+test "a heading that differs from a name in both punctuation and plurals is named for it" {
+  expect outcome(
+    match_headings([Field { name: "email", kind: :email }], ["E-mail(s)", "Work email"])
+  ) == ["email=0 at 95"]
+  expect outcome(match_headings([Field { name: "vat_number" }], ["V.A.T. Numbers"]))
+    == ["vat_number=0 at 70"]
+  expect outcome(match_headings([integer("order_no")], ["Order Nos"])) == ["order_no=0 at 75"]
+}
+
+test "a heading that differs from an exclusion in both punctuation and plurals is excluded" {
+  email = Field { name: "email", kind: :email, exclusions: ["manager email"] }
+  heading: Text =
+    each("Manager E-mail(s)", "Manager Email(s)", "Manager E-mails", "Managerʼs email")
+  expect outcome(match_headings([email], [heading])) == []
+
+  dob = Field { name: "dob", kind: :date, exclusions: ["spouse dob"] }
+  expect outcome(match_headings([dob], ["Spouse's D.O.B."])) == []
+}
 
 // A word's singular and plural forms. Punctuation may come at each "·".
 const vocabulary: List<List<Text>> = [
