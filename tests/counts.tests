@@ -28,3 +28,9 @@ test "excluding a count doesn't exclude the identifier" {
   expect outcome(match_headings([field], ["Number of orders", "Order number"]))
     == ["order_number=1 at 80"]
 }
+
+test "\"number of\" is always a count, so it gets past the exclusion of an identifier" {
+  field = Field { name: "phone_number", kind: :phone, exclusions: ["manager phone number"] }
+  expect outcome(match_headings([field], ["Phone number of manager"])) == ["phone_number=0 at 69"]
+  expect outcome(match_headings([field], ["Manager's phone no."])) == []
+}

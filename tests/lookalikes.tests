@@ -1,6 +1,6 @@
 // Columns whose headings only look like a field's name, alone or beside one that's named for it.
 
-import columnmatch { Field, Kind, Match, Matching, match_columns }
+import columnmatch { Field, Kind, Match, Matching, Options, match_columns }
 import ./helpers/fields { email, integer, match_headings, number, quantity }
 import ./helpers/outcomes { outcome }
 
@@ -120,6 +120,16 @@ test "an alias, a named column, an extra word and a date aren't held to the limi
   expect outcome(match_headings([number("tax")], ["TAX RATE"])) == ["tax? 0 at 55"]
   expect outcome(match_headings([Field { name: "order_date", kind: :date }], ["Order Dt"]))
     == ["order_date=0 at 70"]
+}
+
+test "a lookalike for a number is confident if the empty score and the margin add up to under 60" {
+  (options, expected): (Options, Text) = each(
+    (Options { empty_score: 50, margin: 9 }, "quantity=0 at 60"),
+    (Options { empty_score: 49, margin: 10 }, "quantity=0 at 60"),
+    (Options { empty_score: 60, margin: 0 }, "quantity? 0 at 60"),
+  )
+
+  expect outcome(match_columns([quantity], ["Qty"], [["1"]], options: options)) == [expected]
 }
 
 // Each type with a cell that fits it. Few columns would fit these by chance.

@@ -64,6 +64,12 @@ test "the right heading over cells of which half don't fit only makes a suggesti
   expect outcome(matching) == ["email? 0 at 60"]
 }
 
+test "only a blank column is confident for an empty list of values" {
+  plan = Field { name: "plan", kind: :one_of([]) }
+  expect outcome(match_columns([plan], ["Plan"], [["free"]])) == ["plan? 0 at 60"]
+  expect outcome(match_columns([plan], ["Plan"], [["N/A"]])) == ["plan=0 at 75"]
+}
+
 test "only required fields are missing" {
   matching = match_columns([email, last_name, first_name], ["Colour"], [["red"]])
   expect matching.missing == ["email", "first_name"] and matching.close_calls.is_empty()

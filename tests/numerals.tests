@@ -1,7 +1,7 @@
 // Numbers in headings, and the words and signs that they belong to.
 
 import columnmatch { Field, match_columns }
-import ./helpers/fields { match_headings, number }
+import ./helpers/fields { integer, match_headings, number }
 import ./helpers/outcomes { outcome }
 
 test "a heading whose numbers have traded places isn't the field" {
@@ -40,4 +40,19 @@ test "an apostrophe keeps two numbers apart" {
 test "a heading with the opposite comparison isn't the field" {
   field = Field { name: "seniors", aliases: ["Age ≥ 65"], kind: :integer }
   expect match_columns([field], ["Age ≤ 65"], [["120"]]).mapping.is_empty()
+}
+
+test "words between numbers can hide a column, unless an alias spells its heading" {
+  days = number("days_31_to_60")
+  expect outcome(match_headings([days], ["31 to 60 Days"])) == []
+  expect outcome(match_headings([integer("prints_8x10")], ["8x10 Prints"])) == []
+  expect outcome(match_headings([integer("age_18_to_24")], ["18 to 24 Age"])) == []
+
+  aliased = Field { ..days, aliases: ["31 to 60 days"] }
+  expect outcome(match_headings([aliased], ["31 to 60 Days"])) == ["days_31_to_60=0 at 80"]
+  expect outcome(match_headings([number("days_31_60")], ["31-60 Days"])) == ["days_31_60=0 at 75"]
+}
+
+test "a decimal without its leading zero is read as a whole number" {
+  expect outcome(match_headings([integer("qty_5_mg")], ["Qty .5 mg"])) == ["qty_5_mg=0 at 80"]
 }

@@ -30,3 +30,17 @@ test "excluding the total doesn't exclude a size" {
   expect outcome(match_headings(fields, ["Qty S", "Qty M", "Qty"]))
     == ["qty_s=0 at 80", "qty_m=1 at 80"]
 }
+
+test "an \"s\" that only seems to be a plural is taken for one" {
+  (name, heading, score): (Text, Text, Int) =
+    each(("units", "Unit S", 80), ("qty", "Qty(S)", 75), ("https_port", "HTTP port", 75))
+
+  expect outcome(match_headings([integer(name)], [heading])) == ["{name}=0 at {score}"]
+}
+
+test "two fields that differ by a last \"s\" are both left open, each with its own column first" {
+  fields = [integer("http_port"), integer("https_port")]
+  matching = match_headings(fields, ["HTTP port", "HTTPS port"])
+  expect outcome(matching) == ["http_port? 0 at 80, 1 at 75", "https_port? 0 at 75, 1 at 80"]
+  expect matching.close_calls.map(call => call.candidates[0].column) == [0, 1]
+}

@@ -1,7 +1,8 @@
 // Matching a later upload with a memory.
 
 import columnmatch {
-  Match, Matching, MatchingWithMemory, Memory, Pin, Problem, Reason, RememberedChoice, SetAside,
+  Candidate, CloseCall, Field, Match, Matching, MatchingWithMemory, Memory, Options, Pin, Problem,
+  Reason, RememberedChoice, SetAside, match_with_memory,
 }
 import ../helpers/months { Month, addresses, january, january_memory, january_pins }
 import ../helpers/outcomes { outcome_with_memory }
@@ -27,6 +28,23 @@ test "a renamed column isn't followed" {
   expect outcome_with_memory(result)
     == ["email=0 at 69 remembered", "city=4 at 75", "amount? 2 at 55"]
   expect result.matching.missing == ["amount"]
+}
+
+test "a choice that's set aside can give way to the column that was turned down" {
+  first = Month { fields: [january.fields[0]], columns: [] }
+    .adding("Work email", addresses)
+    .adding("Home email", addresses)
+
+  result = first.dropping(0).matched_with(first.remembered([:pair("email", 0)]))
+  expect result.set_aside == [aside(:pair("email", "Work email"), :heading_absent)]
+  expect outcome_with_memory(result) == ["email=0 at 69"] and result.remembered == []
+}
+
+test "a heading isn't followed into Turkish capitals" {
+  first = Month { fields: [Field { name: "note" }], columns: [] }.adding("Açıklama", ["Acil"])
+  result = first.renaming(0, "AÇIKLAMA").matched_with(first.remembered([:pair("note", 0)]))
+  expect result.set_aside == [aside(:pair("note", "Açıklama"), :heading_absent)]
+  expect outcome_with_memory(result) == []
 }
 
 test "a repeated heading is left to a person" {
@@ -150,6 +168,21 @@ test "a match with an empty memory is a match with none" {
   pins: List<Pin> = each([], january_pins)
   expect january.matched_with(Memory(), pins)
     == MatchingWithMemory { matching: january.matched(pins), remembered: [], set_aside: [] }
+}
+
+test "the options apply to the other fields, and not to a remembered choice" {
+  month = Month { fields: [january.fields[0], january.fields[3]], columns: [] }
+    .adding("Contact", ["ann@example.com"])
+    .adding("City", ["Leeds"])
+
+  memory = month.remembered([:pair("email", 0)])
+  options = Options { empty_score: 100, margin: 25 }
+  result = match_with_memory(month.fields, month.headings(), month.rows(), memory, [], options)
+  expect outcome_with_memory(result) == ["email=0 at 50 remembered", "city? 1 at 75"]
+  expect result.set_aside == []
+
+  candidates: List<Candidate> = [Candidate { column: 1, score: 75, shortfall: 25 }]
+  expect result.matching.close_calls == [CloseCall { field: "city", suggestion: none, candidates }]
 }
 
 test "a bad pin is still refused" {
