@@ -1,8 +1,9 @@
 // Scores how much a heading reads like a field's name or alias.
 
 import unicode
-import ./letters { Letters }
-import ./words
+import ./wording/letters { Letters }
+import ./wording/plurals
+import ./wording/words
 
 pub type Points = Int where 0 <= it <= 50
 
@@ -44,8 +45,8 @@ pub type Phrase {
   letters: Letters,
   initials: Text,
 
-  // The outline of the words, sorted so that their order doesn't show.
-  outline: List<u8>,
+  // Phrases with the same words in any order have the same key. Most others don't.
+  anagram_key: List<u8>,
 
   // The words with each run of numbers made into one, as in "Q1.2", or none if there's no run.
   dotted: List<Text>?,
@@ -63,7 +64,7 @@ pub fn Phrase.new(text: Str) -> Phrase {
   Phrase {
     dotted: with_runs_joined(kept),
     numbering: numbering_of(all),
-    outline: letters.outline(kept.join("")).sorted(),
+    anagram_key: plurals.fixed_letters(kept.join("")).sorted(),
     words: kept,
     spelling: run_together(typed.map(word => words.spelled_out(word.text))),
     typed_spelling: run_together(typed.map(word => word.text)),
@@ -115,7 +116,8 @@ pub fn points(heading: Phrase, name: Phrase) -> Points {
   if heading.spelling == name.spelling { return same_spelling }
   if heading.typed_spelling == name.typed_spelling { return same_spelling }
   if letters.are_same(heading.letters, name.letters) { return same_words }
-  if heading.outline == name.outline and points_joining(heading, name, any_parts) == same_words {
+  if heading.anagram_key == name.anagram_key
+      and points_joining(heading, name, any_parts) == same_words {
     return same_words
   }
 
@@ -346,16 +348,7 @@ fn remove_pairs(
 }
 
 fn is_same_word(a: Str, b: Str) -> Bool {
-  a.get(0) == b.get(0) and (a == b or is_plural(a, b) or is_plural(b, a))
-}
-
-fn is_plural(word: Str, singular: Str) -> Bool {
-  if singular.size < 2 { return false }
-  if word.strip_prefix(singular) is some(ending) {
-    return ending == "s" or (ending == "es" and words.takes_es(singular))
-  }
-
-  word.strip_suffix("ies") is some(stem) and singular.strip_suffix("y") == stem
+  a.get(0) == b.get(0) and (a == b or plurals.is_plural(a, b) or plurals.is_plural(b, a))
 }
 
 // Numbers are never similar, since "2024" and "2025" are different columns.

@@ -2,6 +2,7 @@
 
 import text_search
 import unicode
+import ./plurals
 
 type Class = upper | lower | digit | mark | symbol | separator | apostrophe
 
@@ -68,11 +69,10 @@ fn pieces_of(text: Str) -> List<Piece> {
 
 // Any other "s" or "es" is a word, such as the size in "Qty (S)" or the country in "Sales ES".
 fn is_ending_of(stem: Piece, piece: Piece) -> Bool {
-  is_plural = piece.text is "s" | "S"
-    or (piece.text.equals_no_case_ascii("es") and takes_es(stem.text.lower_ascii()))
+  if not plurals.is_ending(piece.text, stem.text) { return false }
 
   // The point is an abbreviation's own, as in "No.(s)".
-  is_plural and match piece.before.trim_prefix(".") {
+  match piece.before.trim_prefix(".") {
     "(" => piece.after.starts_with(")")
     "[" => piece.after.starts_with("]")
     "\{" => piece.after.starts_with("}")
@@ -81,8 +81,6 @@ fn is_ending_of(stem: Piece, piece: Piece) -> Bool {
     else => false
   }
 }
-
-pub fn takes_es(singular: [u8]) -> Bool { singular.last() is some('s' | 'x' | 'h') }
 
 // Its point doesn't end the word, as in "No.s" and "I.D.s".
 fn ends_abbreviation(piece: Piece) -> Bool {

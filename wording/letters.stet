@@ -1,20 +1,19 @@
 // Compares the letters of two headings apart from plurals, wherever each of them breaks its words.
 // Neither's words will do alone, since "E-mails" has too many and "MANAGERSEMAIL" too few.
 
-import ./words
+import ./plurals
 
 pub type Letters {
   // The words, with a space on each side of each.
   spaced: Text,
-  outline: List<u8>,
+
+  // These have to be equal, and comparing them first rules out most headings quickly.
+  fixed: List<u8>,
 }
 
 // Takes the words with a space between them.
-pub fn Letters.new(text: Str) -> Letters { Letters { spaced: " {text} ", outline: outline(text) } }
-
-// The letters that no plural or spacing changes. Comparing these rules out most headings quickly.
-pub fn outline(text: Str) -> List<u8> {
-  text.bytes.filter(letter => letter is not ' ' | 's' | 'e' | 'i' | 'y')
+pub fn Letters.new(text: Str) -> Letters {
+  Letters { spaced: " {text} ", fixed: plurals.fixed_letters(text) }
 }
 
 // How far a heading has been read.
@@ -27,7 +26,7 @@ fn Letters.place(self, left: Size) -> Place {
 
 // An "s" may end one word or start the next, so this follows each reading.
 pub fn are_same(ours: Letters, theirs: Letters) -> Bool {
-  if ours.outline != theirs.outline { return false }
+  if ours.fixed != theirs.fixed { return false }
 
   // For each number of bytes left in ours, those left in theirs after reading the same.
   var reached = Map<Size, List<Size>>()
@@ -60,7 +59,8 @@ fn steps(here: Place, there: Place) -> List<(Size, Size)> {
   // One letter has no plural, so "Qty XS" isn't "Qty X".
   if here.starts_word() and there.starts_word() { return found }
 
-  tails = tails_of(if theirs == 'y' { theirs } else { ours })
+  // Only the singular still has its last letter, as in "city" and "cities".
+  tails = plurals.tails_of(if plurals.may_drop(theirs) { theirs } else { ours })
   for a in here.tail_sizes(tails) {
     for b in there.tail_sizes(tails) {
       if a != b and (here.rest.get(a) == ' ' or there.rest.get(b) == ' ') { found.push((a, b)) }
@@ -68,14 +68,6 @@ fn steps(here: Place, there: Place) -> List<(Size, Size)> {
   }
 
   found
-}
-
-// The singular and the plurals of a word, from its last letter on.
-fn tails_of(last: u8) -> List<List<u8>> {
-  var tails: List<List<u8>> = [[last], [last, 's']]
-  if last == 'y' { tails.push(copy "ies".bytes) }
-  if words.takes_es([last]) { tails.push([last, 'e', 's']) }
-  tails
 }
 
 // The sizes of the tails that come next.
