@@ -146,3 +146,9 @@ pub table spelled_out(word: Str) -> Text {
   "&"                          => "and"
   else                         => word
 }
+
+// The word is written in digits. A word never mixes those with letters, so its first one tells.
+pub fn is_numeral(word: Str) -> Bool { word.chars.first() is some(c) and unicode.is_digit(c) }
+
+// Takes a word that has been spelled out.
+pub fn says_number(word: Str) -> Bool { word is "number" | "numbers" }
