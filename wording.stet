@@ -2,7 +2,7 @@
 
 import unicode
 import ./wording/letters { Letters }
-import ./wording/likeness
+import ./wording/likeness { Pairs }
 import ./wording/numerals
 import ./wording/plurals
 import ./wording/sides
@@ -153,8 +153,7 @@ fn word_points(take ours: List<Str>, take theirs: List<Str>) -> Points {
   claim result >= same_words or result <= similar_words
 
   word_count = ours.size + theirs.size
-  same = likeness.remove_pairs(edit ours, edit theirs, likeness.is_same_word)
-  similar = likeness.remove_pairs(edit ours, edit theirs, likeness.is_similar_word)
+  Pairs { same, similar } = likeness.pair_off(edit ours, edit theirs, word => word, (_, _) => {})
   if same + similar == 0 { return 0 }
   if ours.is_empty() and theirs.is_empty() {
     return if similar == 0 { same_words } else { similar_words }

@@ -17,7 +17,7 @@ pub fn is_same_word(a: Str, b: Str) -> Bool {
 
 // An abbreviation or a typo has to keep the first letter. Numbers are never similar, since "2024"
 // and "2025" are different columns.
-pub fn is_similar_word(a: Str, b: Str) -> Bool {
+fn is_similar_word(a: Str, b: Str) -> Bool {
   if a.get(0) != b.get(0) or is_numeral(a) { return false }
   is_abbreviation(a, b) or is_abbreviation(b, a) or is_typo(a, b)
 }
@@ -61,11 +61,33 @@ fn is_one_edit_apart(a: [Char], b: [Char]) -> Bool {
   max(ours.size, theirs.size) == 1 or (ours.size == 2 and ours.reversed() == theirs)
 }
 
-// Pairs off words that match, removes them from both lists, and returns the number of pairs.
-pub fn remove_pairs(
-  edit ours: List<Str>,
-  edit theirs: List<Str>,
-  matches: fn(Str, Str) -> Bool,
+// How many pairs of each sort two phrases have.
+pub data Pairs { same: Size, similar: Size }
+
+// Pairs off the items whose words are the same, and then those whose words are similar. Each pair
+// is removed from the lists, and passed to `on_pair`.
+pub fn pair_off<T>(
+  edit ours: List<T>,
+  edit theirs: List<T>,
+  word_of: fn(T) -> Str,
+  on_pair: fn(T, T),
+) -> Pairs {
+  claim ours.size == old ours.size - result.same - result.similar
+  claim theirs.size == old theirs.size - result.same - result.similar
+
+  same =
+    remove_pairs(edit ours, edit theirs, (a, b) => is_same_word(word_of(a), word_of(b)), on_pair)
+  similar =
+    remove_pairs(edit ours, edit theirs, (a, b) => is_similar_word(word_of(a), word_of(b)), on_pair)
+  Pairs { same, similar }
+}
+
+// Each of theirs, from the last to the first, takes the first of ours that it matches.
+fn remove_pairs<T>(
+  edit ours: List<T>,
+  edit theirs: List<T>,
+  matches: fn(T, T) -> Bool,
+  on_pair: fn(T, T),
 ) -> Int {
   claim result >= 0
     and ours.size == old ours.size - result
@@ -73,9 +95,8 @@ pub fn remove_pairs(
 
   size_before = theirs.size
   for at in reverse 0..theirs.size {
-    partner = ours.find_where(word => matches(word, theirs[at])) else continue
-    _ = ours.remove(partner)
-    _ = theirs.remove(at)
+    partner = ours.find_where(each => matches(each, theirs[at])) else continue
+    on_pair(ours.remove(partner), theirs.remove(at))
   }
 
   size_before - theirs.size

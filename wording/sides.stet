@@ -15,10 +15,7 @@ type Move { from: Size, to: Size }
 pub fn is_inverted(heading: [Str], name: [Str]) -> Bool {
   pivots.any(pivot => {
     if not (name.has(pivot) and heading.has(pivot)) { return false }
-    var ours = sided(heading, pivot)
-    var theirs = sided(name, pivot)
-    same = pair_in_order(edit ours, edit theirs, likeness.is_same_word)
-    moves = same + pair_in_order(edit ours, edit theirs, likeness.is_similar_word)
+    moves = moves_between(sided(heading, pivot), sided(name, pivot))
     moves.any(a => moves.any(b => a.from < b.from and a.to > b.to))
   })
 }
@@ -32,22 +29,18 @@ fn sided(all: [Str], pivot: Str) -> List<Sided> {
   found
 }
 
-// Pairs off words that match, and removes them from both lists. Going in order keeps a repeated
-// word from seeming to move, as in "door to door".
-fn pair_in_order(
-  edit ours: List<Sided>,
-  edit theirs: List<Sided>,
-  matches: fn(Str, Str) -> Bool,
-) -> List<Move> {
-  var moves = List<Move>(), unpaired = List<Sided>()
-  for other in theirs {
-    if ours.find_where(each => matches(each.word, other.word)) is some(partner) {
-      moves.push(Move { from: ours.remove(partner).side, to: other.side })
-    } else {
-      unpaired.push(other)
-    }
-  }
+fn moves_between(take ours: List<Sided>, take theirs: List<Sided>) -> List<Move> {
+  // This has both paired from their first word on, which keeps a repeated word from seeming to
+  // move, as in "door to door".
+  theirs.reverse()
 
-  theirs = unpaired
+  var moves = List<Move>()
+  _ = likeness.pair_off(
+    edit ours,
+    edit theirs,
+    each => each.word,
+    (a, b) => { moves.push(Move { from: a.side, to: b.side }) },
+  )
+
   moves
 }
