@@ -24,8 +24,7 @@ const most_disagreement = 10
 const same_word_weight = 100
 const similar_word_weight = 80
 
-// How many neighbors may be read as one word, as "zip code" is. "D.O.B." takes more, which is only
-// allowed where it makes all the words the same. Otherwise `dob` would take "Spouse's D.O.B.".
+// How many neighbors may be read as one word, as "zip code" is. "D.O.B." takes more.
 const usual_parts = 2
 const any_parts = Size.max_items()
 
@@ -38,8 +37,10 @@ pub type Phrase {
 
   // The spelling with nothing spelled out, since "ORDERNO" doesn't show that "no" is a word.
   typed_spelling: Text,
-  letters: Letters,
   initials: Text,
+
+  // For comparing phrases whose words are in the same order.
+  letters: Letters,
 
   // Phrases with the same words in any order have the same key. Most others don't.
   anagram_key: List<u8>,
@@ -103,22 +104,35 @@ fn with_runs_joined(all: [Text]) -> List<Text>? {
   if joined.size < all.size { joined } else { none }
 }
 
+// Tries the bands from the highest down. There are three ways to have the same words, and each
+// catches headings that the other two miss.
 pub fn points(heading: Phrase, name: Phrase) -> Points {
   claim result >= same_words or result <= similar_words
 
   if heading.spelling.is_empty() or name.spelling.is_empty() { return 0 }
   if heading.spelling == name.spelling { return same_spelling }
   if heading.typed_spelling == name.typed_spelling { return same_spelling }
+
+  // The words are in the same order, but may break anywhere, as in "MANAGERSEMAIL".
   if letters.are_same(heading.letters, name.letters) { return same_words }
-  if heading.anagram_key == name.anagram_key
-      and points_joining(heading, name, any_parts) == same_words {
-    return same_words
-  }
+
+  // The words are in any order, and one may be in many pieces, as in "D.O.B. of spouse".
+  if are_same_in_any_order(heading, name) { return same_words }
 
   if is_acronym(heading, name) or is_acronym(name, heading) { return similar_words }
+
+  // This gives the lower bands. It also finds the same words in the rare case that the way above
+  // misses, by joining three neighbors that were meant as two words.
   points_joining(heading, name, usual_parts)
 }
 
+// The keys only save time. A lower score doesn't count here, or `dob` would have a word in common
+// with "Spouse's D.O.B.".
+fn are_same_in_any_order(heading: Phrase, name: Phrase) -> Bool {
+  heading.anagram_key == name.anagram_key and points_joining(heading, name, any_parts) == same_words
+}
+
+// Compares word with word, in any order, after joining up to so many neighbors into one.
 fn points_joining(heading: Phrase, name: Phrase, most_parts: Size) -> Points {
   claim result >= same_words or result <= similar_words
 

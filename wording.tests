@@ -103,6 +103,20 @@ test "punctuation, plurals and order can all differ at once" {
   expect compare(heading, name) == 45 and compare(name, heading) == 45
 }
 
+test "each way of having the same words catches a heading that the other two miss" {
+  (heading, name, ways) = each(
+    ("MANAGERSEMAIL", "manager_email", [true, false, false]),
+    ("D.O.B. of spouse", "spouse_dob", [false, true, false]),
+    ("Sub-total due (subtotaldue)", "due_subtotaldue_subtotal", [false, false, true]),
+  )
+
+  (ours, theirs) = (Phrase(heading), Phrase(name))
+  expect points(ours, theirs) == 45
+  expect letters.are_same(ours.letters, theirs.letters) == ways[0]
+  expect are_same_in_any_order(ours, theirs) == ways[1]
+  expect (points_joining(ours, theirs, usual_parts) == 45) == ways[2]
+}
+
 test "ignoring punctuation doesn't make other words the same" {
   (heading, name, expected) = each(
     ("Qty XS", "qty_x", 5),
