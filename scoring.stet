@@ -28,33 +28,35 @@ pub const default_margin = 10
 // keep up with more than 70, a named column in which nothing fits would need a confident score.
 const damped_above = 66
 
-// One column of numbers looks like any other, so its cells can't tell a real abbreviation from a
-// chance one. With the default options, this is the highest score that isn't confident.
-const best_numeric_lookalike = 60
-
 // What one pairing scores, given the cells of its column.
 pub spec fn pair_score(field: Field, heading: Text, samples: [Text]) -> Int {
   fit = Judge(field.kind).verdict(samples).points
   combined(field.kind, best_wording(Phrase(heading), names_of(field)), fit)
 }
 
-// The heading is the field's name or an alias, or has the same words. Any other is a lookalike.
-pub spec fn reads_as_name(field: Field, heading: Text) -> Bool {
-  best_wording(Phrase(heading), names_of(field)) >= wording.same_words
+// The heading doesn't have the same words as the field's name, or as any of its aliases.
+pub spec fn is_lookalike(field: Field, heading: Text) -> Bool {
+  not means_same_words(best_wording(Phrase(heading), names_of(field)))
 }
 
+// The heading has the same words as the field's name or an alias, and the field doesn't exclude it.
+// So an excluded heading may be neither named nor a lookalike.
 pub spec fn is_named(field: Field, heading: Text) -> Bool {
-  reads_as_name(field, heading) and not is_excluded(field, heading)
+  not is_lookalike(field, heading) and not is_excluded(field, heading)
 }
 
-// The heading is one of the field's exclusions, or has the same words.
+// The heading has the same words as one of the field's exclusions.
 pub spec fn is_excluded(field: Field, heading: Text) -> Bool {
   any exclusion in field.exclusions { excludes(exclusion, heading) }
 }
 
 pub spec fn excludes(exclusion: Text, heading: Text) -> Bool {
-  wording.points(Phrase(heading), Phrase(exclusion)) >= wording.same_words
+  means_same_words(wording.points(Phrase(heading), Phrase(exclusion)))
 }
+
+// The code asks `wording.says_the_same`. The claims have their own test, so that they check that
+// one.
+pub spec fn means_same_words(points: Int) -> Bool { points >= wording.same_words }
 
 pub spec fn pair_fit(field: Field, samples: [Text]) -> Fit {
   Judge(field.kind).verdict(samples).fit
@@ -95,10 +97,10 @@ spec fn are_excluded_by(field: Field, headings: [Text], excluded: [Bool]) -> Boo
 spec fn are_scores_of(field: Field, headings: [Text], rows: [List<Text>], scores: [Score]) -> Bool {
   scores.size == headings.size and every column, heading in headings {
     scores[column] == pair_score(field, heading, cells.samples(rows, column))
-      and if reads_as_name(field, heading) {
-        scores[column] >= best_lookalike(field.kind) - default_margin
+      and if is_lookalike(field, heading) {
+        scores[column] <= lookalike_ceiling(field.kind)
       } else {
-        scores[column] <= best_lookalike(field.kind)
+        scores[column] >= lookalike_ceiling(field.kind) - default_margin
       }
   }
 }
@@ -119,10 +121,10 @@ pub fn survey(fields: [Field], headings: [Text], rows: [List<Text>]) -> Survey {
   // No lookalike is more than the default margin ahead of a named column, whatever their cells.
   claim every at, field in fields {
     every column, heading in headings {
-      if reads_as_name(field, heading) {
-        result.scores[at][column] >= best_lookalike(field.kind) - default_margin
+      if is_lookalike(field, heading) {
+        result.scores[at][column] <= lookalike_ceiling(field.kind)
       } else {
-        result.scores[at][column] <= best_lookalike(field.kind)
+        result.scores[at][column] >= lookalike_ceiling(field.kind) - default_margin
       }
     }
   }
@@ -168,7 +170,7 @@ pub fn survey(fields: [Field], headings: [Text], rows: [List<Text>]) -> Survey {
 
     named = List.filled_by(
       headings.size,
-      at => wordings[at] >= wording.same_words and not excluded[done][at],
+      at => wording.says_the_same(wordings[at]) and not excluded[done][at],
     )
     prove every column, heading in headings { named[column] == is_named(field, heading) }
 
@@ -183,30 +185,42 @@ pub fn survey(fields: [Field], headings: [Text], rows: [List<Text>]) -> Survey {
 fn excluded_columns(field: Field, headings: [Phrase]) -> List<Bool> {
   claim result.size == headings.size and every column, heading in headings {
     result[column] == any exclusion in field.exclusions {
-      wording.points(heading, Phrase(exclusion)) >= wording.same_words
+      means_same_words(wording.points(heading, Phrase(exclusion)))
     }
   }
 
   exclusions = field.exclusions.map(exclusion => Phrase(exclusion))
   headings.map(
-    heading => exclusions.any(each => wording.points(heading, each) >= wording.same_words)
+    heading => exclusions.any(each => wording.says_the_same(wording.points(heading, each)))
   )
 }
 
-// A named column's cells may be in a format that isn't recognized. So however badly they fit, it
-// stays within the default margin of the best lookalike that there could be.
+// Adds the points, and keeps the sum between the limits below. A named column's floor is never more
+// than the default margin under a lookalike's ceiling, so the lookalike can't beat it unasked.
 fn combined(kind: Kind, for_wording: wording.Points, for_cells: cells.Points) -> Score {
   total = for_wording + for_cells
-  if for_wording < wording.same_words { return min(damped(total), best_lookalike(kind)) }
-  max(total, best_resemblance(kind) - default_margin)
+  if wording.says_the_same(for_wording) { return max(total, named_floor(kind)) }
+  min(damped(total), lookalike_ceiling(kind))
 }
 
-pub table best_lookalike(kind: Kind) -> Score {
-  :integer or :number or :boolean => best_numeric_lookalike
-  else                            => best_resemblance(kind)
+// The most that a lookalike scores. One column of numbers or booleans looks like any other, so its
+// cells can't tell a real abbreviation from a chance one. It's held to the highest score that isn't
+// confident by default. For the other kinds, this is just what the best points come to.
+pub table lookalike_ceiling(kind: Kind) -> Score {
+  :text                           => 57
+  :integer or :number or :boolean => 60
+  :date or :email or :phone or :url or :one_of(_) => 70
 }
 
-fn best_resemblance(kind: Kind) -> Score { damped(wording.similar_words + cells.full_fit(kind)) }
+// The least that a named column scores, since its cells may be in a format that isn't recognized.
+// Each floor is over the default empty score, so a named column that has no rival is suggested. For
+// numbers and booleans that takes more than the 50 that the margin would. Any cell fits a text, so
+// its floor is just what the worst points come to.
+table named_floor(kind: Kind) -> Score {
+  :text                           => 70
+  :integer or :number or :boolean => 52
+  :date or :email or :phone or :url or :one_of(_) => 60
+}
 
 fn damped(score: Score) -> Score {
   if score <= damped_above { score } else { damped_above + (score - damped_above).ceil_div(4) }

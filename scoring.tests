@@ -19,6 +19,14 @@ test "a lookalike's points above 66 count a quarter, rounded up" {
     == [61, 66, 67, 67, 68, 69, 70, 70]
 }
 
+test "each kind's limits are reached, and cut nothing from a text or from a date's lookalike" {
+  kind: Kind = each(:text, :integer, :date)
+  best = wording.similar_words + cells.full_fit(kind)
+  expect combined(kind, wording.similar_words, cells.full_fit(kind)) == lookalike_ceiling(kind)
+  expect (damped(best) == lookalike_ceiling(kind)) == (kind != :integer)
+  expect named_floor(:text) == wording.same_words + cells.full_fit(:text)
+}
+
 test "the closest alias counts" {
   field = Field { name: "zip", aliases: ["postal code", "postcode"] }
   expect score_table([field], ["Post Code", "ZIP"], []) == [[75, 75]]

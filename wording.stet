@@ -126,6 +126,9 @@ pub fn points(heading: Phrase, name: Phrase) -> Points {
   points_joining(heading, name, usual_parts)
 }
 
+// The points are those of a heading that has the name's words, however it's spelled.
+pub fn says_the_same(found: Points) -> Bool { found >= same_words }
+
 // The keys only save time. A lower score doesn't count here, or `dob` would have a word in common
 // with "Spouse's D.O.B.".
 fn are_same_in_any_order(heading: Phrase, name: Phrase) -> Bool {
