@@ -17,7 +17,7 @@ pub type Field = scoring.Field
 pub type Kind = cells.Kind
 pub type Pin = pinning.Pin
 pub type Memory = remembering.Memory
-pub type RememberedChoice = remembering.Choice
+pub type RememberedChoice = remembering.RememberedChoice
 pub type SetAside = remembering.SetAside
 pub type Reason = remembering.Reason
 pub type UnreadableMemory = remembering.Unreadable

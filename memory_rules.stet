@@ -12,7 +12,7 @@ pub spec fn are_consistent(entries: [Entry]) -> Bool {
   }
 }
 
-pub spec fn overlap(a: Choice, b: Choice) -> Bool {
+pub spec fn overlap(a: RememberedChoice, b: RememberedChoice) -> Bool {
   (a.field() is some(name) and b.field() == name)
     or (a.heading() is some(ours) and b.heading() is some(theirs) and is_same_heading(ours, theirs))
 }
@@ -71,7 +71,7 @@ pub spec fn Upload.is_repeated(self, heading: Str) -> Bool {
 }
 
 // Some pin is about the choice's field, or about a column with its heading.
-pub spec fn Upload.has_pin_about(self, choice: Choice) -> Bool {
+pub spec fn Upload.has_pin_about(self, choice: RememberedChoice) -> Bool {
   opaque
   any pin in @pins {
     (choice.field() is some(name) and pin.field() == name)
@@ -82,7 +82,7 @@ pub spec fn Upload.has_pin_about(self, choice: Choice) -> Bool {
 }
 
 // The choice pairs a field with a column whose cells fit it like this.
-pub spec fn Upload.has_fit(self, choice: Choice, fit: Fit) -> Bool {
+pub spec fn Upload.has_fit(self, choice: RememberedChoice, fit: Fit) -> Bool {
   opaque
   choice is :pair(name, heading) and any at, field in @fields {
     field.name == name
@@ -92,7 +92,7 @@ pub spec fn Upload.has_fit(self, choice: Choice, fit: Fit) -> Bool {
 }
 
 // The choice skips a field that a column is named for.
-pub spec fn Upload.skips_named(self, choice: Choice) -> Bool {
+pub spec fn Upload.skips_named(self, choice: RememberedChoice) -> Bool {
   opaque
   choice is :skip_field(name) and any at, field in @fields {
     field.name == name and @survey.has_named_column.get(at) == true
@@ -100,7 +100,7 @@ pub spec fn Upload.skips_named(self, choice: Choice) -> Bool {
 }
 
 // The choice pairs a field with a column whose heading it excludes.
-pub spec fn Upload.pairs_excluded(self, choice: Choice) -> Bool {
+pub spec fn Upload.pairs_excluded(self, choice: RememberedChoice) -> Bool {
   opaque
   choice is :pair(name, heading) and any at, field in @fields {
     field.name == name
@@ -156,7 +156,7 @@ pub spec fn Upload.reason_against(self, entry: Entry) -> Reason? {
   none
 }
 
-pub spec fn Upload.reason_not_found(self, choice: Choice) -> Reason? {
+pub spec fn Upload.reason_not_found(self, choice: RememberedChoice) -> Reason? {
   if choice.field() is some(name) and not @declares(name) { return :field_not_declared }
   heading = try choice.heading()
   if not @has_heading(heading) { return :heading_absent }
@@ -165,7 +165,7 @@ pub spec fn Upload.reason_not_found(self, choice: Choice) -> Reason? {
 }
 
 // The pin says of today's table what the choice does.
-pub spec fn Upload.stands_for(self, pin: Pin, choice: Choice) -> Bool {
+pub spec fn Upload.stands_for(self, pin: Pin, choice: RememberedChoice) -> Bool {
   pin.field() == choice.field()
     and if choice.heading() is some(heading) {
       pin.column() is some(column) and @is_headed(column, heading)

@@ -9,37 +9,40 @@ import ./columnmatch {
   Contest, Field, Match, Matching, MatchingWithMemory, Memory, Options, Pin, SetAside, can_keep,
   match_columns, match_with_memory,
 }
-import ./remembering
+import ./remembering { Entry, RememberedChoice, Upload }
 import ./scoring
 
-pub data Upload { headings: List<Text>, rows: List<List<Text>>, pins: List<Pin> }
+// What a call is given, apart from the fields and the options.
+pub data PinnedTable { headings: List<Text>, rows: List<List<Text>>, pins: List<Pin> }
 
 // Only the suggestions, and the order of tied candidates, are left out.
 pub proof fn shuffling_changes_no_match(
   fields: [Field],
-  upload: Upload,
-  shuffled: Upload,
+  original: PinnedTable,
+  shuffled: PinnedTable,
   order: [Int],
   options: Options,
 ) {
-  require is_shuffle(upload, shuffled, order)
-  claim if match_columns(fields, upload.headings, upload.rows, upload.pins, options) returns before
+  require is_shuffle(original, shuffled, order)
+  claim if match_columns(
+    fields, original.headings, original.rows, original.pins, options,
+  ) returns before
       and match_columns(
         fields, shuffled.headings, shuffled.rows, shuffled.pins, options,
       ) returns after {
     every field in fields { is_treated_alike(field.name, before, after, order) }
   }
 
-  if match_columns(fields, upload.headings, upload.rows, upload.pins, options) returns before
+  if match_columns(fields, original.headings, original.rows, original.pins, options) returns before
       and match_columns(
         fields, shuffled.headings, shuffled.rows, shuffled.pins, options,
       ) returns after {
-    first = upload.contest(fields, options)
+    first = original.contest(fields, options)
     second = shuffled.contest(fields, options)
     prove every at, field in fields { is_treated_alike(field.name, before, after, order) } by {
-      call_decides_each_field(fields, upload, options, at)
+      call_decides_each_field(fields, original, options, at)
       call_decides_each_field(fields, shuffled, options, at)
-      contests_are_twins(fields, upload, shuffled, order, options)
+      contests_are_twins(fields, original, shuffled, order, options)
       twins_are_decided_alike(first, second, order, inverse_of(order), at, before, after)
     }
   }
@@ -48,29 +51,29 @@ pub proof fn shuffling_changes_no_match(
 // Whether a call succeeds depends on the order of the columns only by way of `can_keep`.
 pub proof fn shuffling_causes_no_refusal(
   fields: [Field],
-  upload: Upload,
-  shuffled: Upload,
+  original: PinnedTable,
+  shuffled: PinnedTable,
   order: [Int],
 ) {
-  require is_shuffle(upload, shuffled, order)
+  require is_shuffle(original, shuffled, order)
   claim can_keep(shuffled.pins, fields, shuffled.headings.size)
-    == can_keep(upload.pins, fields, upload.headings.size)
+    == can_keep(original.pins, fields, original.headings.size)
 
   inverse = inverse_of(order)
-  prove every at, pin in upload.pins { shuffled.pins[at].field() == pin.field() }
+  prove every at, pin in original.pins { shuffled.pins[at].field() == pin.field() }
 }
 
 pub proof fn shuffling_changes_no_choice(
   fields: [Field],
-  upload: Upload,
-  shuffled: Upload,
+  original: PinnedTable,
+  shuffled: PinnedTable,
   order: [Int],
   memory: Memory,
   options: Options,
 ) {
-  require is_shuffle(upload, shuffled, order)
+  require is_shuffle(original, shuffled, order)
   claim if match_with_memory(
-    fields, upload.headings, upload.rows, memory, upload.pins, options,
+    fields, original.headings, original.rows, memory, original.pins, options,
   ) returns before
       and match_with_memory(
         fields, shuffled.headings, shuffled.rows, memory, shuffled.pins, options,
@@ -82,16 +85,16 @@ pub proof fn shuffling_changes_no_choice(
   }
 
   if match_with_memory(
-    fields, upload.headings, upload.rows, memory, upload.pins, options,
+    fields, original.headings, original.rows, memory, original.pins, options,
   ) returns before
       and match_with_memory(
         fields, shuffled.headings, shuffled.rows, memory, shuffled.pins, options,
       ) returns after {
-    first = remembering.Upload(fields, upload.headings, upload.rows, upload.pins)
-    second = remembering.Upload(fields, shuffled.headings, shuffled.rows, shuffled.pins)
+    first = Upload(fields, original.headings, original.rows, original.pins)
+    second = Upload(fields, shuffled.headings, shuffled.rows, shuffled.pins)
     ours = first.recall(memory).pins
     theirs = second.recall(memory).pins
-    uploads_are_twins(fields, upload, shuffled, order, first, second)
+    uploads_are_twins(fields, original, shuffled, order, first, second)
     twins_sort_alike(
       first,
       second,
@@ -104,14 +107,16 @@ pub proof fn shuffling_changes_no_choice(
       after.set_aside,
     )
 
-    pinned = Upload { ..upload, pins: upload.pins + ours }
-    moved = Upload { ..shuffled, pins: shuffled.pins + theirs }
+    pinned = PinnedTable { ..original, pins: original.pins + ours }
+    moved = PinnedTable { ..shuffled, pins: shuffled.pins + theirs }
     shuffling_changes_no_match(fields, pinned, moved, order, options)
 
     // Each match is the plain one for its applied pins, so it's enough to compare those.
-    prove match_columns(fields, upload.headings, upload.rows, pinned.pins, options) returns _
+    prove match_columns(fields, original.headings, original.rows, pinned.pins, options) returns _
     prove match_columns(fields, shuffled.headings, shuffled.rows, moved.pins, options) returns _
-    if match_columns(fields, upload.headings, upload.rows, pinned.pins, options) returns our_plain
+    if match_columns(
+      fields, original.headings, original.rows, pinned.pins, options,
+    ) returns our_plain
         and match_columns(
           fields, shuffled.headings, shuffled.rows, moved.pins, options,
         ) returns their_plain {
@@ -138,18 +143,22 @@ pub proof fn shuffling_changes_no_choice(
 pub proof fn idle_exclusions_change_nothing(
   fields: [Field],
   others: [Field],
-  upload: Upload,
+  original: PinnedTable,
   options: Options,
 ) {
-  require differ_by_idle_exclusions(fields, others, upload.headings)
-  claim if match_columns(fields, upload.headings, upload.rows, upload.pins, options) returns before
-      and match_columns(others, upload.headings, upload.rows, upload.pins, options) returns after {
+  require differ_by_idle_exclusions(fields, others, original.headings)
+  claim if match_columns(
+    fields, original.headings, original.rows, original.pins, options,
+  ) returns before
+      and match_columns(
+        others, original.headings, original.rows, original.pins, options,
+      ) returns after {
     before == after and before.mapping.keys() == after.mapping.keys()
   }
 
-  surveys_are_alike(fields, others, upload.headings, upload.rows)
+  surveys_are_alike(fields, others, original.headings, original.rows)
   columnmatch.same_survey_gives_same_matching(
-    fields, others, upload.headings, upload.rows, upload.pins, options,
+    fields, others, original.headings, original.rows, original.pins, options,
   )
 }
 
@@ -160,12 +169,12 @@ pub proof fn memory_is_read_back(memory: Memory) {
 // An `is_shuffle` that asked too much would leave the rules above true, but about less.
 pub proof fn rotation_is_a_shuffle(a: Text, b: Text, c: Text, cell: Text) {
   claim is_shuffle(
-    Upload {
+    PinnedTable {
       headings: [a, b, c],
       rows: [[cell]],
       pins: [:pair(a, 0), :skip_column(1), :skip_field(b)],
     },
-    Upload {
+    PinnedTable {
       headings: [b, c, a],
       rows: [["", "", cell]],
       pins: [:pair(a, 2), :skip_column(0), :skip_field(b)],
@@ -188,13 +197,13 @@ pub spec fn differ_by_idle_exclusions(fields: [Field], others: [Field], headings
 }
 
 // Column `order[i]` has moved to position i, and its heading, cells and pins have moved with it.
-pub spec fn is_shuffle(upload: Upload, shuffled: Upload, order: [Int]) -> Bool {
-  is_permutation(order, range_list(0, upload.headings.size))
+pub spec fn is_shuffle(original: PinnedTable, shuffled: PinnedTable, order: [Int]) -> Bool {
+  is_permutation(order, range_list(0, original.headings.size))
     and shuffled.headings.size == order.size
-    and shuffled.rows.size == upload.rows.size
-    and are_moved_pins(upload.pins, shuffled.pins, order)
+    and shuffled.rows.size == original.rows.size
+    and are_moved_pins(original.pins, shuffled.pins, order)
     and every to, from in order {
-      upload.headings.get(from) == shuffled.headings[to] and every at, row in upload.rows {
+      original.headings.get(from) == shuffled.headings[to] and every at, row in original.rows {
         cells.cell_at(shuffled.rows[at], to) == cells.cell_at(row, from)
       }
     }

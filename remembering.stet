@@ -9,9 +9,9 @@ import ./pinning { Pin }
 import ./scoring { Field, Survey }
 
 // A field is given by its name, and a column by its heading as it was typed.
-pub type Choice = pair(field: Text, heading: Text) | skip_field(Text) | skip_heading(Text)
+pub type RememberedChoice = pair(field: Text, heading: Text) | skip_field(Text) | skip_heading(Text)
 
-pub fn Choice.field(self) -> Str? {
+pub fn RememberedChoice.field(self) -> Str? {
   claim every name: Text {
     (result == name) == (self == :skip_field(name) or (self is :pair(field, _) and field == name))
   }
@@ -22,7 +22,7 @@ pub fn Choice.field(self) -> Str? {
   }
 }
 
-pub fn Choice.heading(self) -> Str? {
+pub fn RememberedChoice.heading(self) -> Str? {
   claim every text: Text {
     (result == text)
       == (self == :skip_heading(text) or (self is :pair(_, heading) and heading == text))
@@ -36,7 +36,7 @@ pub fn Choice.heading(self) -> Str? {
 
 // A choice, and what a later upload needs to know of the table that it was made on. The first flag
 // is only set for a pair, and the second for a skipped field.
-pub data Entry { choice: Choice, had_fitting_cell: Bool, had_named_column: Bool }
+pub data Entry { choice: RememberedChoice, had_fitting_cell: Bool, had_named_column: Bool }
 
 pub type Memory { entries: List<Entry> }
   claim are_consistent(@entries)
@@ -47,7 +47,7 @@ pub Memory is Equal
 pub fn Memory.new() -> Memory { Memory { entries: [] } }
 
 // Returns the choices, oldest first.
-pub fn Memory.choices(self) -> List<Choice> { @entries.map(entry => entry.choice) }
+pub fn Memory.choices(self) -> List<RememberedChoice> { @entries.map(entry => entry.choice) }
 
 // The text is one JSON object, so no part of it is a memory by itself.
 data Saved { remembered_choices: List<Entry> }
@@ -166,7 +166,7 @@ fn Upload.kept_from(self, earlier: Memory) -> List<Entry> {
   kept
 }
 
-fn Upload.has_pin_for(self, choice: Choice) -> Bool {
+fn Upload.has_pin_for(self, choice: RememberedChoice) -> Bool {
   proved require @is_sound()
   claim result == @has_pin_about(choice)
 
@@ -189,7 +189,7 @@ fn Upload.entry_for(self, pin: Pin) -> Entry {
   proved require if pin is :pair(_, column) | :skip_column(column) { 0 <= column < @headings.size }
   claim if @pins.has(pin) and @is_memorable(pin) { @records(pin, result) }
 
-  choice: Choice = match pin {
+  choice: RememberedChoice = match pin {
     :pair(field, column) => :pair(field, @headings[column])
     :skip_field(field) => :skip_field(field)
     :skip_column(column) => :skip_heading(@headings[column])
@@ -205,7 +205,7 @@ fn Upload.entry_for(self, pin: Pin) -> Entry {
 // How the column's cells fit the field, if the pin pairs the two.
 fn Upload.fit_of(self, pin: Pin) -> Fit? {
   proved require @is_sound(), if pin is :pair(_, column) { 0 <= column < @headings.size }
-  claim every choice: Choice {
+  claim every choice: RememberedChoice {
     if @stands_for(pin, choice) and @reason_not_found(choice) is none {
       every fit: Fit { @has_fit(choice, fit) == (result == fit) }
     }
@@ -217,7 +217,7 @@ fn Upload.fit_of(self, pin: Pin) -> Fit? {
     if field.name == name { other == at }
   }
 
-  prove every choice: Choice {
+  prove every choice: RememberedChoice {
     if @stands_for(pin, choice) and @reason_not_found(choice) is none {
       choice is :pair(field, heading)
         and field == name
@@ -232,7 +232,7 @@ fn Upload.fit_of(self, pin: Pin) -> Fit? {
 // The pin skips a field that a column is named for.
 fn Upload.is_named_skip(self, pin: Pin) -> Bool {
   proved require @is_sound()
-  claim every choice: Choice {
+  claim every choice: RememberedChoice {
     if @stands_for(pin, choice) { result == @skips_named(choice) }
   }
 
@@ -243,7 +243,7 @@ fn Upload.is_named_skip(self, pin: Pin) -> Bool {
 fn Upload.is_excluded_pair(self, pin: Pin) -> Bool {
   proved require @is_sound(), if pin is :pair(_, column) { 0 <= column < @headings.size }
   claim result == not @admits(pin)
-  claim every choice: Choice {
+  claim every choice: RememberedChoice {
     if @stands_for(pin, choice) and @reason_not_found(choice) is none {
       result == @pairs_excluded(choice)
     }
@@ -264,7 +264,7 @@ pub type Reason =
   | named_column_appeared
   | heading_excluded
 
-pub data SetAside { choice: Choice, reason: Reason }
+pub data SetAside { choice: RememberedChoice, reason: Reason }
 
 // Each of a memory's choices is in one of these lists, which keep the memory's order.
 pub data Recalled { pins: List<Pin>, set_aside: List<SetAside> }
@@ -313,7 +313,7 @@ fn Upload.pin_for(self, entry: Entry) -> Pin fails Reason {
 }
 
 // Finds the choice's field and column in this table.
-fn Upload.located(self, choice: Choice) -> Pin fails Reason {
+fn Upload.located(self, choice: RememberedChoice) -> Pin fails Reason {
   claim if fails reason { @reason_not_found(choice) == reason }
   claim if succeeds {
     @reason_not_found(choice) is none and @stands_for(result, choice)

@@ -4,12 +4,7 @@
 part of proved
 
 // `second` is `first` with its columns shuffled.
-spec fn are_twin_uploads(
-  first: remembering.Upload,
-  second: remembering.Upload,
-  order: [Int],
-  inverse: [Int],
-) -> Bool {
+spec fn are_twin_uploads(first: Upload, second: Upload, order: [Int], inverse: [Int]) -> Bool {
   are_inverses(order, inverse)
     and first.fields == second.fields
     and first.headings.size == order.size
@@ -37,40 +32,35 @@ spec fn are_twin_uploads(
 
 proof fn uploads_are_twins(
   fields: [Field],
-  upload: Upload,
-  shuffled: Upload,
+  original: PinnedTable,
+  shuffled: PinnedTable,
   order: [Int],
-  first: remembering.Upload,
-  second: remembering.Upload,
+  first: Upload,
+  second: Upload,
 ) {
-  require is_shuffle(upload, shuffled, order)
-  require first.is_of(fields, upload.headings, upload.rows, upload.pins)
+  require is_shuffle(original, shuffled, order)
+  require first.is_of(fields, original.headings, original.rows, original.pins)
   require second.is_of(fields, shuffled.headings, shuffled.rows, shuffled.pins)
   claim are_twin_uploads(first, second, order, inverse_of(order))
 
   inverse = inverse_of(order)
-  prove every from, to in inverse { shuffled.headings[to] == upload.headings[from] }
+  prove every from, to in inverse { shuffled.headings[to] == original.headings[from] }
 
   prove every at in 0..fields.size {
     every to, from in order { second.survey.fits[at][to] == first.survey.fits[at][from] }
   } by {
-    cells.same_cells_give_same_samples(shuffled.rows, to, upload.rows, from)
+    cells.same_cells_give_same_samples(shuffled.rows, to, original.rows, from)
   }
 }
 
-proof fn twin_uploads_are_mutual(
-  first: remembering.Upload,
-  second: remembering.Upload,
-  order: [Int],
-  inverse: [Int],
-) {
+proof fn twin_uploads_are_mutual(first: Upload, second: Upload, order: [Int], inverse: [Int]) {
   require are_twin_uploads(first, second, order, inverse)
   claim are_twin_uploads(second, first, inverse, order)
 }
 
 proof fn headings_carry_over(
-  first: remembering.Upload,
-  second: remembering.Upload,
+  first: Upload,
+  second: Upload,
   order: [Int],
   inverse: [Int],
   heading: Str,
@@ -85,11 +75,11 @@ proof fn headings_carry_over(
 }
 
 proof fn facts_carry_over(
-  first: remembering.Upload,
-  second: remembering.Upload,
+  first: Upload,
+  second: Upload,
   order: [Int],
   inverse: [Int],
-  choice: remembering.Choice,
+  choice: RememberedChoice,
 ) {
   require are_twin_uploads(first, second, order, inverse)
   claim if second.has_pin_about(choice) { first.has_pin_about(choice) }
@@ -100,11 +90,11 @@ proof fn facts_carry_over(
 }
 
 proof fn reasons_are_alike(
-  first: remembering.Upload,
-  second: remembering.Upload,
+  first: Upload,
+  second: Upload,
   order: [Int],
   inverse: [Int],
-  entry: remembering.Entry,
+  entry: Entry,
 ) {
   require are_twin_uploads(first, second, order, inverse)
   claim first.reason_against(entry) == second.reason_against(entry)
@@ -120,11 +110,11 @@ proof fn reasons_are_alike(
 }
 
 proof fn applied_pin_moves(
-  first: remembering.Upload,
-  second: remembering.Upload,
+  first: Upload,
+  second: Upload,
   order: [Int],
   inverse: [Int],
-  entry: remembering.Entry,
+  entry: Entry,
   ours: Pin,
   theirs: Pin,
 ) {
@@ -134,11 +124,11 @@ proof fn applied_pin_moves(
 }
 
 proof fn twins_sort_alike(
-  first: remembering.Upload,
-  second: remembering.Upload,
+  first: Upload,
+  second: Upload,
   order: [Int],
   inverse: [Int],
-  entries: [remembering.Entry],
+  entries: [Entry],
   our_pins: [Pin],
   our_rest: [SetAside],
   their_pins: [Pin],

@@ -20,7 +20,7 @@ spec fn inverse_of(order: [Int]) -> [Int] {
   positions.map(from => order.find(from) else 0)
 }
 
-spec fn Upload.contest(self, fields: [Field], options: Options) -> Contest {
+spec fn PinnedTable.contest(self, fields: [Field], options: Options) -> Contest {
   Contest {
     fields,
     column_count: @headings.size,
@@ -124,30 +124,30 @@ proof fn twin_is_as_near(
 
 proof fn contests_are_twins(
   fields: [Field],
-  upload: Upload,
-  shuffled: Upload,
+  original: PinnedTable,
+  shuffled: PinnedTable,
   order: [Int],
   options: Options,
 ) {
-  require is_shuffle(upload, shuffled, order)
-  require scoring.survey(fields, upload.headings, upload.rows) returns _
+  require is_shuffle(original, shuffled, order)
+  require scoring.survey(fields, original.headings, original.rows) returns _
   require scoring.survey(fields, shuffled.headings, shuffled.rows) returns _
   claim are_twins(
-    upload.contest(fields, options),
+    original.contest(fields, options),
     shuffled.contest(fields, options),
     order,
     inverse_of(order),
   )
 
   inverse = inverse_of(order)
-  first = upload.contest(fields, options)
+  first = original.contest(fields, options)
   second = shuffled.contest(fields, options)
   prove every at, field in fields {
     every to, from in order { second.score(at, to) == first.score(at, from) }
   } by {
-    cells.same_cells_give_same_samples(shuffled.rows, to, upload.rows, from)
+    cells.same_cells_give_same_samples(shuffled.rows, to, original.rows, from)
     prove first.score(at, from)
-      == scoring.pair_score(field, upload.headings[from], cells.samples(upload.rows, from))
+      == scoring.pair_score(field, original.headings[from], cells.samples(original.rows, from))
   }
 }
 
@@ -272,12 +272,17 @@ proof fn twins_are_as_near(
   twin_is_as_near(second, first, inverse, order, margin, at, order[to])
 }
 
-proof fn call_decides_each_field(fields: [Field], upload: Upload, options: Options, at: Int) {
+proof fn call_decides_each_field(
+  fields: [Field],
+  original: PinnedTable,
+  options: Options,
+  at: Int,
+) {
   require 0 <= at < fields.size
   claim if match_columns(
-    fields, upload.headings, upload.rows, upload.pins, options,
+    fields, original.headings, original.rows, original.pins, options,
   ) returns matching {
-    scoring.survey(fields, upload.headings, upload.rows) returns _
-      and decides(upload.contest(fields, options), at, matching)
+    scoring.survey(fields, original.headings, original.rows) returns _
+      and decides(original.contest(fields, options), at, matching)
   }
 }

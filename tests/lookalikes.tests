@@ -162,14 +162,14 @@ const lookalike_headings: List<Text> = [
 const row_count = 8
 
 // A heading over cells of which so many fit, or over blanks if that's none.
-data Column { heading: Text, fitting: Int? }
+data Sample { heading: Text, fitting: Int? }
 
-fn columns_headed(headings: [Text]) -> List<Column> {
+fn columns_headed(headings: [Text]) -> List<Sample> {
   counts: List<Int?> = [none, 0, 1, 4, 5, 6, 7, row_count]
-  headings.flat_map(heading => counts.map(fitting => Column { heading, fitting }))
+  headings.flat_map(heading => counts.map(fitting => Sample { heading, fitting }))
 }
 
-fn match_one(kind: Kind, cell: Text, columns: [Column]) -> Matching {
+fn match_one(kind: Kind, cell: Text, columns: [Sample]) -> Matching {
   rows = List.filled_by(row_count, at => columns.map(column => match column.fitting {
     some(count) => if at < count { copy cell } else { copy "?" }
     none => copy ""
@@ -197,17 +197,17 @@ test "whatever the type and the cells, a lookalike never beats the named column 
 
 test "a named column whose cells all fit a telling type beats every lookalike" {
   (kind, cell) = each(telling_kinds)
-  named = Column { heading: each(named_headings), fitting: row_count }
+  named = Sample { heading: each(named_headings), fitting: row_count }
   expect match_one(kind, cell, [named] + columns_headed(lookalike_headings)).winner() == 0
 }
 
 test "a named column is never confident if none of its cells fits" {
   (kind, cell) = each((telling_kinds + other_kinds).filter(pair => pair.0 != :text))
-  expect_open(match_one(kind, cell, [Column { heading: each(named_headings), fitting: 0 }]), [0])
+  expect_open(match_one(kind, cell, [Sample { heading: each(named_headings), fitting: 0 }]), [0])
 }
 
 test "a lookalike whose cells all fit a telling type beats every unrelated heading" {
   (kind, cell) = each(telling_kinds)
-  lookalike = Column { heading: each(lookalike_headings), fitting: row_count }
+  lookalike = Sample { heading: each(lookalike_headings), fitting: row_count }
   expect match_one(kind, cell, [lookalike] + columns_headed(["Referrer", ""])).winner() == 0
 }

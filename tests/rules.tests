@@ -36,7 +36,8 @@ fn is_excluded(field: Field, heading: Str) -> Bool {
   field.exclusions.any(exclusion => excludes(exclusion, heading))
 }
 
-data Upload {
+// All the arguments of one call.
+data Input {
   fields: List<Field>,
   headings: List<Text>,
   rows: List<List<Text>>,
@@ -44,7 +45,7 @@ data Upload {
   options: Options,
 }
 
-fn random_upload(edit rng: random.Rng, max_fields: Int, max_columns: Int) -> Upload {
+fn random_input(edit rng: random.Rng, max_fields: Int, max_columns: Int) -> Input {
   fields = rng.sample(known_fields, random_size(edit rng, max_fields)).map(field => {
     Field { ..field, exclusions: known_exclusions.filter(_ => rng.chance(0.15)) }
   })
@@ -62,7 +63,7 @@ fn random_upload(edit rng: random.Rng, max_fields: Int, max_columns: Int) -> Upl
   }
 
   pins = random_pins(edit rng, fields, headings.size, rarity: 3)
-  Upload { fields, headings, rows, pins, options }
+  Input { fields, headings, rows, pins, options }
 }
 
 // Leans toward the limit, since a tiny table has no rivals.
@@ -70,11 +71,11 @@ fn random_size(edit rng: random.Rng, limit: Int) -> Size {
   if rng.chance(0.7) { limit } else { rng.between(0, limit) }
 }
 
-fn Upload.matched(self) -> Matching { match_columns(@fields, @headings, @rows, @pins, @options) }
+fn Input.matched(self) -> Matching { match_columns(@fields, @headings, @rows, @pins, @options) }
 
 // Column `order[i]` moves to position i, and its pins move with it.
-fn Upload.shuffled(self, order: [Int]) -> Upload {
-  Upload {
+fn Input.shuffled(self, order: [Int]) -> Input {
+  Input {
     ..self,
     headings: order.map(column => @headings[column]),
     rows: @rows.map(row => order.map(column => row[column])),
@@ -83,12 +84,12 @@ fn Upload.shuffled(self, order: [Int]) -> Upload {
 }
 
 // Pinning a pair is how a caller can learn its score.
-fn Upload.score(self, field: Field, column: Int) -> Int {
+fn Input.score(self, field: Field, column: Int) -> Int {
   matching = match_columns([field], @headings, @rows, [:pair(field.name, column)])
   matching.mapping.get(field.name)?.score else panic("the pin was dropped")
 }
 
-fn Upload.keeps_pins(self, choices: [Int?]) -> Bool {
+fn Input.keeps_pins(self, choices: [Int?]) -> Bool {
   by_name = Map.of_pairs(List.filled_by(choices.size, at => (@fields[at].name, choices[at])))
   @pins.all(pin => match pin {
     :pair(field, column) => by_name[field] == column
@@ -98,7 +99,7 @@ fn Upload.keeps_pins(self, choices: [Int?]) -> Bool {
 }
 
 // Only a pin gives a field a column whose heading it excludes.
-fn Upload.keeps_exclusions(self, choices: [Int?]) -> Bool {
+fn Input.keeps_exclusions(self, choices: [Int?]) -> Bool {
   for at, field in @fields {
     column = choices[at] else continue
     if is_excluded(field, @headings[column]) and not @pins.has(:pair(field.name, column)) {
@@ -110,7 +111,7 @@ fn Upload.keeps_exclusions(self, choices: [Int?]) -> Bool {
 }
 
 // Returns each assignment that keeps the pins and the exclusions, with its total score.
-fn Upload.scored_assignments(self) -> List<(List<Int?>, Int)> {
+fn Input.scored_assignments(self) -> List<(List<Int?>, Int)> {
   scores = @fields.map(field => List.filled_by(@headings.size, column => @score(field, column)))
   all = all_assignments(@fields.size, @headings.size)
   all.filter(each => @keeps_pins(each) and @keeps_exclusions(each)).map(choices => {
@@ -123,14 +124,14 @@ fn Upload.scored_assignments(self) -> List<(List<Int?>, Int)> {
   })
 }
 
-fn expect_agrees_with_trying_everything(upload: Upload) {
-  matching = upload.matched()
-  all = upload.scored_assignments()
+fn expect_agrees_with_trying_everything(input: Input) {
+  matching = input.matched()
+  all = input.scored_assignments()
   top = all.map(each => each.1).max() else panic("the pins can be kept")
-  near = all.filter(each => top - each.1 <= upload.options.margin)
+  near = all.filter(each => top - each.1 <= input.options.margin)
 
   var suggested = List<Int?>(), missing = List<Text>()
-  for at, field in upload.fields {
+  for at, field in input.fields {
     is_agreed = near.all(each => each.0[at] == near[0].0[at])
     column = if is_agreed { near[0].0[at] } else { none }
     expect matching.column_for(field.name) == column
@@ -159,7 +160,7 @@ fn expect_agrees_with_trying_everything(upload: Upload) {
 
 test "the result is what trying every assignment gives" (seed: Int) {
   var rng = random.new(seed)
-  expect_agrees_with_trying_everything(random_upload(edit rng, 4, 5))
+  expect_agrees_with_trying_everything(random_input(edit rng, 4, 5))
 }
 
 // Says all that the result does but its suggestions, with each column in its original position.
@@ -174,29 +175,29 @@ fn unshuffled(matching: Matching, order: [Int]) -> List<Text> {
 
 test "shuffling the columns changes no match, candidate or missing field" (seed: Int) {
   var rng = random.new(seed)
-  upload = random_upload(edit rng, 6, 12)
-  order = random_order(edit rng, upload.headings.size)
-  expect unshuffled(upload.shuffled(order).matched(), order)
-    == unshuffled(upload.matched(), order.sorted())
+  input = random_input(edit rng, 6, 12)
+  order = random_order(edit rng, input.headings.size)
+  expect unshuffled(input.shuffled(order).matched(), order)
+    == unshuffled(input.matched(), order.sorted())
 }
 
 test "shuffling the fields, rows and pins changes no match" (seed: Int) {
   var rng = random.new(seed)
-  var upload = random_upload(edit rng, 6, 12)
-  before = upload.matched().mapping
-  rng.shuffle(edit upload.fields)
-  rng.shuffle(edit upload.rows)
-  rng.shuffle(edit upload.pins)
-  expect upload.matched().mapping == before
+  var input = random_input(edit rng, 6, 12)
+  before = input.matched().mapping
+  rng.shuffle(edit input.fields)
+  rng.shuffle(edit input.rows)
+  rng.shuffle(edit input.pins)
+  expect input.matched().mapping == before
 }
 
 test "results follow the fields' order, and ties go to the suggestion and then the score" (
   seed: Int,
 ) {
   var rng = random.new(seed)
-  upload = random_upload(edit rng, 6, 12)
-  matching = upload.matched()
-  names = upload.fields.map(field => field.name)
+  input = random_input(edit rng, 6, 12)
+  matching = input.matched()
+  names = input.fields.map(field => field.name)
   for listed in [
     matching.mapping.keys(),
     matching.close_calls.map(call => call.field),
@@ -214,19 +215,19 @@ test "results follow the fields' order, and ties go to the suggestion and then t
 
 test "accepting a suggestion never disturbs a settled match" (seed: Int) {
   var rng = random.new(seed)
-  var upload = random_upload(edit rng, 6, 12)
-  before = upload.matched()
+  var input = random_input(edit rng, 6, 12)
+  before = input.matched()
   for call in before.close_calls {
-    upload.pins.push(match call.suggestion {
+    input.pins.push(match call.suggestion {
       some(column) => :pair(call.field, column)
       none => :skip_field(call.field)
     })
 
-    after = upload.matched()
+    after = input.matched()
     expect before.mapping.all((field, found) => after.mapping.get(field) == found)
   }
 
-  expect upload.matched().close_calls.is_empty()
+  expect input.matched().close_calls.is_empty()
 }
 
 table is_named(field: Str, heading: Str) -> Bool {
@@ -243,44 +244,43 @@ test "a lookalike is only confident if each column that's named for its field is
   seed: Int,
 ) {
   var rng = random.new(seed)
-  upload = Upload { ..random_upload(edit rng, 6, 12), options: Options {} }
-  matching = upload.matched()
-  for field in upload.fields {
+  input = Input { ..random_input(edit rng, 6, 12), options: Options {} }
+  matching = input.matched()
+  for field in input.fields {
     found = matching.mapping.get(field.name) else continue
-    if found.is_pinned or is_named(field.name, upload.headings[found.column]) { continue }
-    for column, heading in upload.headings {
+    if found.is_pinned or is_named(field.name, input.headings[found.column]) { continue }
+    for column, heading in input.headings {
       expect not is_named(field.name, heading)
         or is_excluded(field, heading)
-        or upload.pins.has(:skip_column(column))
+        or input.pins.has(:skip_column(column))
         or matching.mapping.any((_, other) => other.column == column)
         or matching.close_calls.any(call => call.suggestion == column)
     }
   }
 }
 
-fn Upload.keeping_exclusions(take self, is_kept: fn(Text) -> Bool) -> Upload {
+fn Input.keeping_exclusions(take self, is_kept: fn(Text) -> Bool) -> Input {
   for edit field in @fields { field.exclusions.retain(is_kept) }
   self
 }
 
 test "an exclusion that excludes none of the headings changes nothing" (seed: Int) {
   var rng = random.new(seed)
-  upload = random_upload(edit rng, 6, 12)
-  trimmed =
-    upload.keeping_exclusions(each => upload.headings.any(heading => excludes(each, heading)))
-  expect trimmed.matched() == upload.matched()
+  input = random_input(edit rng, 6, 12)
+  trimmed = input.keeping_exclusions(each => input.headings.any(heading => excludes(each, heading)))
+  expect trimmed.matched() == input.matched()
 }
 
 test "exclusions change the result of many random uploads, and leave many alone" {
   var rng = random.new(1)
-  uploads = List.filled_by(200, _ => random_upload(edit rng, 4, 5))
-  changed = uploads.count(each => each.matched() != each.keeping_exclusions(_ => false).matched())
+  inputs = List.filled_by(200, _ => random_input(edit rng, 4, 5))
+  changed = inputs.count(each => each.matched() != each.keeping_exclusions(_ => false).matched())
   expect 20 <= changed <= 100
 }
 
 test "the random uploads have confident matches, close calls and pins together" {
   var rng = random.new(1)
-  matchings = List.filled_by(200, _ => random_upload(edit rng, 4, 5).matched())
+  matchings = List.filled_by(200, _ => random_input(edit rng, 4, 5).matched())
   with_rivals = matchings.filter(each => not each.close_calls.is_empty())
   expect with_rivals.count(each => each.mapping.any((_, found) => found.is_pinned)) >= 10
   expect with_rivals.count(each => each.mapping.any((_, found) => not found.is_pinned)) >= 10
