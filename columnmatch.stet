@@ -5,7 +5,7 @@ pub module
 
 must only panic explicitly
 
-part rules, proofs/columnmatch, proofs/reporting
+part checking, matching, report, rules, proofs/columnmatch, proofs/reporting
 
 import ./assignment { Choice, Contender, Gain, Gains, Solution, max_columns, max_fields }
 import ./cells
@@ -25,9 +25,6 @@ pub type UnreadableMemory = remembering.Unreadable
 // Up to 50 points for the heading's wording, and up to 50 for the share of cells that fit. The sum
 // is adjusted to keep a lookalike from getting far ahead of a column that's named for the field.
 pub type Score = scoring.Score
-
-// The gain of a pairing that a pin or an exclusion rules out. It loses more than the widest margin.
-const barred = -101
 
 pub data Options {
   // What a field scores by staying empty, and so what a column has to beat.
@@ -315,21 +312,6 @@ pub fn match_with_memory(
   marked(plain, recalled)
 }
 
-// Marks the matches that came from a memory as remembered, and not as pinned.
-fn marked(take matching: Matching, recalled: Recalled) -> MatchingWithMemory {
-  claim is_marked(old matching, recalled.pins, result) and result.set_aside == recalled.set_aside
-
-  var remembered = List<Text>()
-  for name, edit found in matching.mapping {
-    if recalled.pins.has(:pair(name, found.column)) {
-      found.is_pinned = false
-      remembered.push(name)
-    }
-  }
-
-  MatchingWithMemory { matching, remembered, set_aside: recalled.set_aside }
-}
-
 // Returns the earlier memory with these pins in it, each in place of any choice about its field or
 // its column's heading. A pin on a blank or a repeated heading only removes those.
 pub fn remember(
@@ -347,199 +329,4 @@ pub fn remember(
 
   check_input(fields, headings.size, pins)
   Upload(fields, headings, rows, pins).remember(earlier)
-}
-
-fn match_scored(
-  fields: [Field],
-  column_count: Size,
-  scores: [List<Score>],
-  excluded: [List<Bool>],
-  pins: [Pin],
-  options: Options,
-) -> Matching {
-  spec contest = Contest { fields, column_count, scores, excluded, pins, options }
-
-  proved require are_names_distinct(fields), can_keep(pins, fields, column_count)
-  proved require is_within_limits(fields.size, column_count)
-  proved require scores.size == fields.size and every row in scores { row.size == column_count }
-  proved require excluded.size == fields.size and every row in excluded { row.size == column_count }
-
-  gains = gains_around_pins(fields, column_count, scores, excluded, pins, options.empty_score)
-  solution = assignment.solve(gains, options.margin)
-
-  matching = report(fields, pins, scores, solution)
-
-  proof mapping_is_agreed(contest, gains, solution, matching)
-  proof matches_are_strong(contest, gains, solution, matching)
-  proof close_calls_are_real(contest, gains, solution, matching)
-  proof suggestions_are_best(contest, gains, solution, matching)
-  proof exclusions_are_kept(contest, gains, solution, matching)
-  proof free_columns_are_far_behind(contest, gains, solution, matching)
-  matching
-}
-
-fn report(fields: [Field], pins: [Pin], scores: [List<Score>], solution: Solution) -> Matching {
-  proved require are_names_distinct(fields), can_report(fields, pins, scores, solution)
-  claim reports_matches(fields, pins, scores, solution, fields.size, result.mapping)
-  claim reports_close_calls(fields, pins, scores, solution, fields.size, result.close_calls)
-  claim result.missing == missing_fields(fields, result.mapping)
-  claim result.mapping.keys() == matched_names(fields, pins, scores, solution, fields.size)
-  claim result.close_calls == listed_calls(fields, pins, scores, solution, fields.size)
-
-  var mapping = Map<Text, Match>(), close_calls = List<CloseCall>()
-  for at, field in fields {
-    invariant reports_matches(fields, pins, scores, solution, at, mapping)
-    invariant reports_close_calls(fields, pins, scores, solution, at, close_calls)
-
-    // These fix the order too, so that two calls' results can be compared.
-    invariant mapping.keys() == matched_names(fields, pins, scores, solution, at)
-    invariant close_calls == listed_calls(fields, pins, scores, solution, at)
-
-    (choice, contenders) = (solution.best[at], solution.contenders[at])
-    if settled_match(field.name, pins, choice, contenders, scores[at]) is some(found) {
-      mapping[field.name] = found
-    } else if is_contested(choice, contenders) {
-      close_calls.push(close_call(field.name, choice, contenders, scores[at]))
-    }
-  }
-
-  missing = missing_fields(fields, mapping)
-  Matching { mapping, close_calls, missing }
-}
-
-fn settled_match(
-  field: Str,
-  pins: [Pin],
-  choice: Choice,
-  contenders: [Contender],
-  scores: [Score],
-) -> Match? {
-  proved require assignment.is_choice(choice, scores.size)
-  proved require every pin in pins { assignment.is_choice(pin.column(), scores.size) }
-  claim is_settled_match(field, pins, choice, contenders, scores, result)
-
-  if pinning.pinned_column(pins, field) is some(column) {
-    return Match { column, score: scores[column], is_pinned: true }
-  }
-
-  if is_contested(choice, contenders) { return none }
-  column = try choice
-  Match { column, score: scores[column] }
-}
-
-fn is_contested(choice: Choice, contenders: [Contender]) -> Bool {
-  contenders.any(contender => contender.choice != choice)
-}
-
-fn check_input(fields: [Field], column_count: Size, pins: [Pin]) fails Problem {
-  check_size(fields.size, column_count)
-  check_names(fields)
-  check_pins(pins, fields, column_count)
-}
-
-fn check_size(field_count: Size, column_count: Size) fails Problem {
-  if field_count > max_fields or column_count > max_columns { fail :too_large }
-}
-
-fn check_names(fields: [Field]) fails Problem {
-  claim succeeds == are_names_distinct(fields)
-  claim if fails problem {
-    problem is :duplicate_field(name) and is_repeated(fields, name)
-  }
-
-  var seen = Set<Text>()
-  for at, field in fields {
-    invariant every name: Text {
-      seen.has(name) == any earlier in 0..at { fields[earlier].name == name }
-    }
-
-    if not seen.add(field.name) { fail :duplicate_field(field.name) }
-  }
-}
-
-// A pin that can't be kept is refused, since dropping it would override a person's choice.
-fn check_pins(pins: [Pin], fields: [Field], column_count: Size) fails Problem {
-  claim succeeds == can_keep(pins, fields, column_count)
-  claim if fails problem { has_problem(fields, column_count, pins, problem) }
-
-  for at, pin in pins {
-    if pin.field() is some(name) and not fields.any(field => field.name == name) {
-      fail :unknown_field(name)
-    }
-
-    if pin.column() is some(column) and not (0 <= column < column_count) {
-      fail :unknown_column(column)
-    }
-
-    for earlier in pins[..at] {
-      if earlier.conflicts_with(pin) { fail :conflicting_pins(earlier, pin) }
-    }
-  }
-}
-
-// Pinned fields and columns are out of the running, so the solver leaves them all unmatched. An
-// excluded pairing is too, but its field and its column may each be matched to another.
-fn gains_around_pins(
-  fields: [Field],
-  column_count: Size,
-  scores: [List<Score>],
-  excluded: [List<Bool>],
-  pins: [Pin],
-  empty_score: Score,
-) -> Gains {
-  proved require is_within_limits(fields.size, column_count)
-  proved require scores.size == fields.size and every row in scores { row.size == column_count }
-  proved require excluded.size == fields.size and every row in excluded { row.size == column_count }
-  claim result.column_count == column_count and result.rows.size == fields.size
-  claim every at, field in fields {
-    every column in 0..column_count {
-      is_pinned = any pin in pins { pin.field() == field.name or pin.column() == column }
-      result.rows[at][column]
-        == if is_pinned or excluded[at][column] { barred } else { scores[at][column] - empty_score }
-    }
-  }
-
-  is_taken = List.filled_by(column_count, column => pinning.is_column_pinned(pins, column))
-  rows = List.filled_by(fields.size, at => {
-    is_settled = pinning.is_field_pinned(pins, fields[at].name)
-    List.filled_by(column_count, column => {
-      is_barred = is_settled or is_taken[column] or excluded[at][column]
-      Gain(if is_barred { barred } else { scores[at][column] - empty_score })
-    })
-  })
-
-  Gains { column_count, rows }
-}
-
-fn close_call(
-  field: Str,
-  suggestion: Choice,
-  contenders: [Contender],
-  scores: [Score],
-) -> CloseCall {
-  proved require every each in contenders { assignment.is_choice(each.choice, scores.size) }
-  proved require assignment.are_distinct_choices(contenders)
-  claim result.field == field and result.suggestion == suggestion
-  claim lists_contenders(result.candidates, contenders, scores)
-
-  var candidates = contenders.filter_map(contender => {
-    column = try contender.choice
-    Candidate { column, score: scores[column], shortfall: contender.shortfall }
-  })
-
-  candidates.sort_by(each => (each.shortfall, each.column != suggestion, -each.score))
-  CloseCall { field, suggestion, candidates }
-}
-
-fn missing_fields(fields: [Field], mapping: Map<Text, Match>) -> List<Text> {
-  claim result == missing_names(fields, mapping.keys())
-  claim every name in result {
-    any field in fields { field.name == name and field.is_required } and not mapping.has(name)
-  }
-
-  claim every field in fields {
-    if field.is_required and not mapping.has(field.name) { result.has(field.name) }
-  }
-
-  fields.filter(field => field.is_required and not mapping.has(field.name)).map(field => field.name)
 }
