@@ -11,7 +11,7 @@ import ./assignment { Choice, Contender, Gain, Gains, Solution, max_columns, max
 import ./cells
 import ./pinning
 import ./remembering { Recalled, Upload }
-import ./scoring
+import ./scoring { Survey }
 
 pub type Field = scoring.Field
 pub type Kind = cells.Kind
@@ -108,14 +108,8 @@ pub fn match_columns(
   pins: [Pin] = [],
   options: Options = Options {},
 ) -> Matching fails Problem {
-  spec contest = Contest {
-    fields,
-    column_count: headings.size,
-    scores: scoring.survey(fields, headings, rows).scores,
-    excluded: scoring.survey(fields, headings, rows).excluded,
-    pins,
-    options,
-  }
+  spec contest =
+    contest_of(fields, headings.size, scoring.survey(fields, headings, rows), pins, options)
 
   claim never panics except [assignment.solver_fault]
   claim terminates
@@ -243,7 +237,7 @@ pub fn match_columns(
 
   check_input(fields, headings.size, pins)
   survey = scoring.survey(fields, headings, rows)
-  match_scored(fields, headings.size, survey.scores, survey.excluded, pins, options)
+  match_scored(fields, headings.size, survey, pins, options)
 }
 
 // Matches as `match_columns` does, with each of the memory's choices as one more pin, unless it's
@@ -298,9 +292,7 @@ pub fn match_with_memory(
   upload = Upload(fields, headings, rows, pins)
   recalled = upload.recall(memory)
   all_pins = pins + recalled.pins
-  plain = match_scored(
-    fields, headings.size, upload.survey.scores, upload.survey.excluded, all_pins, options,
-  )
+  plain = match_scored(fields, headings.size, upload.survey, all_pins, options)
 
   // Marking leaves today's pins alone, since none of them is also an applied one.
   prove every at, pin in pins { all_pins[at] == pin and keeps(plain.mapping, pin) }

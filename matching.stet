@@ -8,22 +8,19 @@ const barred = -101
 fn match_scored(
   fields: [Field],
   column_count: Size,
-  scores: [List<Score>],
-  excluded: [List<Bool>],
+  survey: Survey,
   pins: [Pin],
   options: Options,
 ) -> Matching {
-  spec contest = Contest { fields, column_count, scores, excluded, pins, options }
+  spec contest = contest_of(fields, column_count, survey, pins, options)
 
-  proved require are_names_distinct(fields), can_keep(pins, fields, column_count)
-  proved require is_within_limits(fields.size, column_count)
-  proved require scores.size == fields.size and every row in scores { row.size == column_count }
-  proved require excluded.size == fields.size and every row in excluded { row.size == column_count }
+  proved require is_acceptable(fields, column_count, pins),
+    survey.has_size(fields.size, column_count)
 
-  gains = gains_around_pins(fields, column_count, scores, excluded, pins, options.empty_score)
+  gains = gains_around_pins(fields, column_count, survey, pins, options.empty_score)
   solution = assignment.solve(gains, options.margin)
 
-  matching = report(fields, pins, scores, solution)
+  matching = report(fields, pins, survey.scores, solution)
 
   proof mapping_is_agreed(contest, gains, solution, matching)
   proof matches_are_strong(contest, gains, solution, matching)
@@ -39,20 +36,22 @@ fn match_scored(
 fn gains_around_pins(
   fields: [Field],
   column_count: Size,
-  scores: [List<Score>],
-  excluded: [List<Bool>],
+  survey: Survey,
   pins: [Pin],
   empty_score: Score,
 ) -> Gains {
-  proved require is_within_limits(fields.size, column_count)
-  proved require scores.size == fields.size and every row in scores { row.size == column_count }
-  proved require excluded.size == fields.size and every row in excluded { row.size == column_count }
+  proved require is_within_limits(fields.size, column_count),
+    survey.has_size(fields.size, column_count)
   claim result.column_count == column_count and result.rows.size == fields.size
   claim every at, field in fields {
     every column in 0..column_count {
       is_pinned = any pin in pins { pin.field() == field.name or pin.column() == column }
       result.rows[at][column]
-        == if is_pinned or excluded[at][column] { barred } else { scores[at][column] - empty_score }
+        == if is_pinned or survey.excluded[at][column] {
+          barred
+        } else {
+          survey.scores[at][column] - empty_score
+        }
     }
   }
 
@@ -60,8 +59,8 @@ fn gains_around_pins(
   rows = List.filled_by(fields.size, at => {
     is_settled = pinning.is_field_pinned(pins, fields[at].name)
     List.filled_by(column_count, column => {
-      is_barred = is_settled or is_taken[column] or excluded[at][column]
-      Gain(if is_barred { barred } else { scores[at][column] - empty_score })
+      is_barred = is_settled or is_taken[column] or survey.excluded[at][column]
+      Gain(if is_barred { barred } else { survey.scores[at][column] - empty_score })
     })
   })
 

@@ -13,6 +13,16 @@ pub spec data Contest {
   options: Options,
 }
 
+internal spec fn contest_of(
+  fields: [Field],
+  column_count: Int,
+  survey: Survey,
+  pins: [Pin],
+  options: Options,
+) -> Contest {
+  Contest { fields, column_count, scores: survey.scores, excluded: survey.excluded, pins, options }
+}
+
 // The assignment uses no column twice, keeps every pin, and has no excluded pairing that isn't
 // pinned.
 pub spec fn Contest.allows(self, choices: [Choice]) -> Bool {

@@ -124,12 +124,8 @@ internal proof fn same_survey_gives_same_matching(
       and match_columns(others, headings, rows, pins, options) returns after
       and scoring.survey(fields, headings, rows) == scoring.survey(others, headings, rows) {
     survey = scoring.survey(fields, headings, rows)
-    gains = gains_around_pins(
-      fields, headings.size, survey.scores, survey.excluded, pins, options.empty_score,
-    )
-    prove gains == gains_around_pins(
-      others, headings.size, survey.scores, survey.excluded, pins, options.empty_score,
-    )
+    gains = gains_around_pins(fields, headings.size, survey, pins, options.empty_score)
+    prove gains == gains_around_pins(others, headings.size, survey, pins, options.empty_score)
     solution = assignment.solve(gains, options.margin)
     reports_are_alike(fields, others, pins, survey.scores, solution)
     prove identical(before, report(fields, pins, survey.scores, solution))

@@ -21,14 +21,8 @@ spec fn inverse_of(order: [Int]) -> [Int] {
 }
 
 spec fn PinnedTable.contest(self, fields: [Field], options: Options) -> Contest {
-  Contest {
-    fields,
-    column_count: @headings.size,
-    scores: scoring.survey(fields, @headings, @rows).scores,
-    excluded: scoring.survey(fields, @headings, @rows).excluded,
-    pins: @pins,
-    options,
-  }
+  survey = scoring.survey(fields, @headings, @rows)
+  columnmatch.contest_of(fields, @headings.size, survey, @pins, options)
 }
 
 // `second` is `first` with its columns shuffled.
