@@ -101,6 +101,8 @@ pub fn Matching.column_for(self, field: Str) -> Int? {
 }
 
 // Matches a table's columns to the fields. `rows` are samples, and don't include the headings.
+//
+// The claims follow the list in README.md, and rules.stet defines their terms.
 pub fn match_columns(
   fields: [Field],
   headings: [Text],
@@ -111,129 +113,60 @@ pub fn match_columns(
   spec contest =
     contest_of(fields, headings.size, scoring.survey(fields, headings, rows), pins, options)
 
-  claim never panics except [assignment.solver_fault]
-  claim terminates
-  claim succeeds == is_acceptable(fields, headings.size, pins)
-  claim if fails problem { has_problem(fields, headings.size, pins, problem) }
-  claim if succeeds {
-    every name, _ in result.mapping {
-      any field in fields { field.name == name }
-    }
-  }
-
+  // The mapping has only the declared fields, and no column feeds two of them.
+  claim if succeeds { maps_only(result.mapping, fields) }
   claim if succeeds { feeds_each_column_once(result.mapping, headings.size) }
+
+  // It keeps every pin, and marks just the pinned matches as pinned.
   claim if succeeds {
-    every pin in pins { keeps(result.mapping, pin) }
+    keeps_all(result.mapping, pins) and marks_just(result.mapping, pins)
   }
 
-  claim if succeeds {
-    every name, found in result.mapping { found.is_pinned == pins.has(:pair(name, found.column)) }
-  }
-
+  // A field is never offered a column that it excludes, and is only matched to one by a pin.
   claim if succeeds { keeps_exclusions(result, fields, headings, pins) }
 
-  // A required field is missing exactly if it has no column.
-  claim if succeeds {
-    every field in fields {
-      result.missing.has(field.name) == (field.is_required and not result.mapping.has(field.name))
-    }
-  }
+  // A field has a column exactly if every near assignment gives it that column.
+  claim if succeeds { contest.maps_what_is_agreed(result) }
 
-  claim if succeeds {
-    every name in result.missing {
-      any field in fields { field.name == name }
-    }
-  }
+  // It has a close call exactly if they disagree about it, and its candidates are what they give
+  // it.
+  claim if succeeds { contest.asks_what_is_in_doubt(result) }
+  claim if succeeds { contest.offers_what_is_plausible(result) }
 
-  // Each score is that pairing's, which depends on just the field, the heading and its cells.
-  claim if succeeds {
-    every field in fields {
-      if result.mapping.get(field.name) is some(found) {
-        found.score
-          == scoring.pair_score(field, headings[found.column], cells.samples(rows, found.column))
-      }
-    }
-  }
-
-  claim if succeeds {
-    every field in fields {
-      every call in result.close_calls {
-        if call.field == field.name {
-          every each in call.candidates {
-            0 <= each.column < headings.size
-              and each.score == scoring.pair_score(
-                field,
-                headings[each.column],
-                cells.samples(rows, each.column),
-              )
-          }
-        }
-      }
-    }
-  }
-
-  // A field has a column exactly if the best assignment around the pins gives it that column, and
-  // so does every one that does nearly as well.
-  claim if succeeds {
-    every at, field in fields {
-      every column: Int {
-        (result.column_for(field.name) == column) == contest.is_agreed(at, column)
-      }
-    }
-  }
-
-  // A field has a close call, and just one, exactly if those assignments disagree about it.
-  claim if succeeds {
-    every at, field in fields {
-      result.close_calls.count(call => call.field == field.name)
-        == if contest.is_in_doubt(at) { 1 } else { 0 }
-    }
-  }
-
-  claim if succeeds {
-    every call in result.close_calls {
-      any at, field in fields {
-        field.name == call.field and contest.has_candidates(at, call.candidates)
-      }
-    }
-  }
+  // The mapping and the suggestions together are a best assignment.
+  claim if succeeds { contest.proposes_a_best(result) }
 
   // However few its rivals, a weak column is never matched unless a person chose it.
   claim if succeeds {
-    every _, found in result.mapping {
-      found.is_pinned or found.score > options.empty_score + options.margin
-    }
+    are_pinned_or_above(result.mapping, options.empty_score + options.margin)
   }
 
-  // With the default margin or a wider one, a lookalike is never confident while a column that's
-  // named for its field is free.
-  claim if succeeds and options.margin >= scoring.default_margin {
-    every field in fields {
-      if result.mapping.get(field.name) is some(found) and not found.is_pinned {
-        scoring.is_named(field, headings[found.column]) or every column, heading in headings {
-          not (scoring.is_named(field, heading) and is_free_for(field.name, column, pins, result))
-        }
-      }
-    }
-  }
-
-  // With the default options or stricter ones, a field whose cells say little about it is only
-  // confident of a column that's named for it.
+  // A lookalike is never confident for a text, an integer, a number or a boolean.
   claim if succeeds and options.empty_score + options.margin >= 60 {
-    every field in fields {
-      if field.kind is :text | :integer | :number | :boolean
-          and result.mapping.get(field.name) is some(found) {
-        found.is_pinned or scoring.is_named(field, headings[found.column])
-      }
-    }
+    has_no_plain_lookalike(result.mapping, fields, headings)
   }
 
-  // Accepting every suggestion gives an assignment that keeps the pins, and that nothing beats.
-  claim if succeeds {
-    any best: List<Choice> {
-      contest.is_proposed(result, best) and contest.is_within(0, best)
-    }
+  // A lookalike is never confident while a column that's named for its field is free.
+  claim if succeeds and options.margin >= scoring.default_margin {
+    passes_over_no_named_column(result, fields, headings, pins)
   }
+
+  // The missing fields are just the required ones that aren't in the mapping.
+  claim if succeeds { lists_what_is_missing(result, fields) }
+
+  // Each score is that pairing's, which depends on just the field, the heading and its cells.
+  claim if succeeds { scores_each_match(result.mapping, fields, headings, rows) }
+  claim if succeeds {
+    scores_each_candidate(result.close_calls, fields, headings, rows)
+  }
+
+  // The call fails exactly if the input has a problem, and names one that it has.
+  claim succeeds == is_acceptable(fields, headings.size, pins)
+  claim if fails problem { has_problem(fields, headings.size, pins, problem) }
+
+  // It ends, and can only panic if the search fails its check.
+  claim terminates
+  claim never panics except [assignment.solver_fault]
 
   check_input(fields, headings.size, pins)
   survey = scoring.survey(fields, headings, rows)
@@ -256,10 +189,7 @@ pub fn match_with_memory(
   // No memory makes a match fail, overrides a pin, or has a column feed two fields.
   claim succeeds == is_acceptable(fields, headings.size, pins)
   claim if fails problem { has_problem(fields, headings.size, pins, problem) }
-  claim if succeeds {
-    every pin in pins { keeps(result.matching.mapping, pin) }
-  }
-
+  claim if succeeds { keeps_all(result.matching.mapping, pins) }
   claim if succeeds {
     feeds_each_column_once(result.matching.mapping, headings.size)
   }

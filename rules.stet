@@ -124,6 +124,34 @@ pub spec fn Contest.is_agreed(self, at: Int, choice: Choice) -> Bool {
     and every other: Choice { other == choice or not @is_plausible(at, other) }
 }
 
+internal spec fn Contest.maps_what_is_agreed(self, matching: Matching) -> Bool {
+  every at, field in @fields {
+    every column: Int {
+      (matching.column_for(field.name) == column) == @is_agreed(at, column)
+    }
+  }
+}
+
+// A field that's in doubt has one close call, and any other has none.
+internal spec fn Contest.asks_what_is_in_doubt(self, matching: Matching) -> Bool {
+  every at, field in @fields {
+    matching.close_calls.count(call => call.field == field.name)
+      == if @is_in_doubt(at) { 1 } else { 0 }
+  }
+}
+
+internal spec fn Contest.offers_what_is_plausible(self, matching: Matching) -> Bool {
+  every call in matching.close_calls {
+    any at, field in @fields {
+      field.name == call.field and @has_candidates(at, call.candidates)
+    }
+  }
+}
+
+internal spec fn Contest.proposes_a_best(self, matching: Matching) -> Bool {
+  any best: List<Choice> { @is_proposed(matching, best) and @is_within(0, best) }
+}
+
 pub spec fn is_acceptable(fields: [Field], column_count: Int, pins: [Pin]) -> Bool {
   are_names_distinct(fields)
     and can_keep(pins, fields, column_count)
@@ -169,6 +197,12 @@ pub spec fn can_keep(pins: [Pin], fields: [Field], column_count: Int) -> Bool {
   }
 }
 
+internal spec fn maps_only(mapping: Map<Text, Match>, fields: [Field]) -> Bool {
+  every name, _ in mapping {
+    any field in fields { field.name == name }
+  }
+}
+
 pub spec fn feeds_each_column_once(mapping: Map<Text, Match>, column_count: Int) -> Bool {
   every name, found in mapping {
     0 <= found.column < column_count
@@ -201,6 +235,49 @@ pub spec fn keeps_apart(matching: Matching, field: Text, column: Int, pins: [Pin
     }
 }
 
+internal spec fn are_pinned_or_above(mapping: Map<Text, Match>, score: Int) -> Bool {
+  every _, found in mapping { found.is_pinned or found.score > score }
+}
+
+// The field has a match that nobody pinned, with a column that isn't named for it.
+internal spec fn has_unnamed_match(
+  mapping: Map<Text, Match>,
+  field: Field,
+  headings: [Text],
+) -> Bool {
+  mapping.get(field.name) is some(found)
+    and not found.is_pinned
+    and not (0 <= found.column < headings.size and scoring.is_named(field, headings[found.column]))
+}
+
+// These are the kinds whose cells say little about which field they belong to.
+internal spec fn has_no_plain_lookalike(
+  mapping: Map<Text, Match>,
+  fields: [Field],
+  headings: [Text],
+) -> Bool {
+  every field in fields {
+    if field.kind is :text | :integer | :number | :boolean {
+      not has_unnamed_match(mapping, field, headings)
+    }
+  }
+}
+
+internal spec fn passes_over_no_named_column(
+  matching: Matching,
+  fields: [Field],
+  headings: [Text],
+  pins: [Pin],
+) -> Bool {
+  every field in fields {
+    if has_unnamed_match(matching.mapping, field, headings) {
+      every column, heading in headings {
+        not (scoring.is_named(field, heading) and is_free_for(field.name, column, pins, matching))
+      }
+    }
+  }
+}
+
 // The column isn't skipped, isn't in the mapping, and isn't the suggestion for another field.
 pub spec fn is_free_for(field: Text, column: Int, pins: [Pin], matching: Matching) -> Bool {
   not pins.has(:skip_column(column))
@@ -214,6 +291,65 @@ pub spec fn keeps(mapping: Map<Text, Match>, pin: Pin) -> Bool {
       mapping.get(name) is some(found) and found.column == column and found.is_pinned
     :skip_field(name) => not mapping.has(name)
     :skip_column(column) => every _, found in mapping { found.column != column }
+  }
+}
+
+internal spec fn keeps_all(mapping: Map<Text, Match>, pins: [Pin]) -> Bool {
+  every pin in pins { keeps(mapping, pin) }
+}
+
+internal spec fn marks_just(mapping: Map<Text, Match>, pins: [Pin]) -> Bool {
+  every name, found in mapping { found.is_pinned == pins.has(:pair(name, found.column)) }
+}
+
+internal spec fn lists_what_is_missing(matching: Matching, fields: [Field]) -> Bool {
+  (every field in fields {
+    matching.missing.has(field.name) == (field.is_required and not matching.mapping.has(field.name))
+  })
+    and every name in matching.missing {
+      any field in fields { field.name == name }
+    }
+}
+
+// The column exists, and this is what it scores for the field.
+internal spec fn is_score_of(
+  score: Int,
+  field: Field,
+  column: Int,
+  headings: [Text],
+  rows: [List<Text>],
+) -> Bool {
+  0 <= column < headings.size
+    and score == scoring.pair_score(field, headings[column], cells.samples(rows, column))
+}
+
+internal spec fn scores_each_match(
+  mapping: Map<Text, Match>,
+  fields: [Field],
+  headings: [Text],
+  rows: [List<Text>],
+) -> Bool {
+  every field in fields {
+    if mapping.get(field.name) is some(found) {
+      is_score_of(found.score, field, found.column, headings, rows)
+    }
+  }
+}
+
+internal spec fn scores_each_candidate(
+  calls: [CloseCall],
+  fields: [Field],
+  headings: [Text],
+  rows: [List<Text>],
+) -> Bool {
+  every field in fields {
+    every call in calls {
+      if call.field == field.name {
+        every each in call.candidates {
+          is_score_of(each.score, field, each.column, headings, rows)
+        }
+      }
+    }
   }
 }
 

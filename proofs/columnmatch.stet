@@ -389,17 +389,10 @@ proof fn settled_match_is_agreed(
 
 proof fn mapping_is_agreed(contest: Contest, gains: Gains, solution: Solution, matching: Matching) {
   require contest.is_solved(gains, solution), contest.is_reported(solution, matching)
-  claim every at, field in contest.fields {
-    every column: Int {
-      (matching.column_for(field.name) == column) == contest.is_agreed(at, column)
-    }
-  }
-
+  claim contest.maps_what_is_agreed(matching)
   claim feeds_each_column_once(matching.mapping, contest.column_count)
-  claim every pin in contest.pins { keeps(matching.mapping, pin) }
-  claim every name, found in matching.mapping {
-    found.is_pinned == contest.pins.has(:pair(name, found.column))
-  }
+  claim keeps_all(matching.mapping, contest.pins)
+  claim marks_just(matching.mapping, contest.pins)
 
   prove every at, field in contest.fields {
     every column: Int {
@@ -430,9 +423,7 @@ proof fn matches_are_strong(
   matching: Matching,
 ) {
   require contest.is_solved(gains, solution), contest.is_reported(solution, matching)
-  claim every _, found in matching.mapping {
-    found.is_pinned or found.score > contest.options.empty_score + contest.options.margin
-  }
+  claim are_pinned_or_above(matching.mapping, contest.options.empty_score + contest.options.margin)
 
   prove every at, field in contest.fields {
     if matching.mapping.get(field.name) is some(found) {
@@ -581,16 +572,8 @@ proof fn close_calls_are_real(
   matching: Matching,
 ) {
   require contest.is_solved(gains, solution), contest.is_reported(solution, matching)
-  claim every at, field in contest.fields {
-    matching.close_calls.count(call => call.field == field.name)
-      == if contest.is_in_doubt(at) { 1 } else { 0 }
-  }
-
-  claim every call in matching.close_calls {
-    any at, field in contest.fields {
-      field.name == call.field and contest.has_candidates(at, call.candidates)
-    }
-  }
+  claim contest.asks_what_is_in_doubt(matching)
+  claim contest.offers_what_is_plausible(matching)
 
   prove every at, field in contest.fields {
     is_left_open(field.name, contest.pins, solution.best[at], solution.contenders[at])
@@ -619,9 +602,7 @@ proof fn suggestions_are_best(
   matching: Matching,
 ) {
   require contest.is_solved(gains, solution), contest.is_reported(solution, matching)
-  claim any best: List<Choice> {
-    contest.is_proposed(matching, best) and contest.is_within(0, best)
-  }
+  claim contest.proposes_a_best(matching)
 
   best = contest.with_pins(gains, solution.best)
   within_means_near_top(contest, gains, solution, 0, best)
