@@ -75,7 +75,8 @@ there, or if two pins contradict each other. It also fails if the table is too l
 ## Named columns and lookalikes
 
 The rest of this page sorts a field's columns by their headings. A heading has the *same words* as a name
-if they differ only in case, accents, spacing, punctuation, order, plurals, "of" and "the".
+if they differ only in case, accents, spacing, punctuation, order, plurals, "of" and "the". There are
+[a few exceptions](#fine-points-of-reading-a-heading), such as "EUR to USD" for `usd_to_eur`.
 - A column is *named* for a field if its heading has the same words as the field's name or one of its
   aliases, and the field doesn't exclude it. "E-mails" is named for `email`.
 - A column is a *lookalike* for a field if its heading doesn't have the same words as any of those,
@@ -268,7 +269,7 @@ mistakes only make a close call, though the wrong column may be its suggestion.
 - In a heading without spaces, as is usual in German or Chinese, an extra or a different word can pass for
   an abbreviation or a typo. "TAXRATE" is suggested for the number `tax`, and "第二季度日期" (second
   quarter's date) is confident for a date named "第一季度日期" (first quarter's).
-- A named column holds a lookalike back only until it's suggested for another field, however weakly. If
+- A named column that's suggested for another field, however weakly, doesn't hold a lookalike back. If
   "Order date" holds serial day numbers and is suggested for a text `order_date_note`, then "Previous
   order date" is confident for `order_date`.
 
@@ -281,8 +282,9 @@ These can be confident for a field of any kind.
   would exclude "Qty 5 mg" too.
 - A dash is never a minus, "no" is never a denial, and "=>" is read as ">". So "Day -1" matches `day_1`,
   "No phone" matches a text named `phone_number`, and "Age => 18" matches `age > 18`.
-- The order of words only matters if two of them trade sides of "to" or "per". So "EUR/USD" matches
-  `usd_eur`, "To USD from EUR" matches `from_usd_to_eur`, and "Budget > Actual" matches `actual > budget`.
+- Apart from numbers, the order of words only matters if two trade sides of "to" or "per". So "EUR/USD"
+  matches `usd_eur`, "To USD from EUR" matches `from_usd_to_eur`, and "Budget > Actual" matches
+  `actual > budget`.
 - A word with two meanings isn't noticed, so "Cost (hrs)" matches `hr_cost`. "Thẻ", which is Vietnamese
   for "card", is dropped as "the". So "Mã thẻ" matches `mã`, and excluding it would exclude "Mã" too.
 - In a heading that starts with a word, such as "Rate 1 Adult 2 Child", numbers go with the word before

@@ -128,8 +128,7 @@ pub fn match_columns(
   // A field has a column exactly if every near assignment gives it that column.
   claim if succeeds { contest.maps_what_is_agreed(result) }
 
-  // It has a close call exactly if they disagree about it, and its candidates are what they give
-  // it.
+  // It has a close call exactly if they disagree about it, and is offered just their columns.
   claim if succeeds { contest.asks_what_is_in_doubt(result) }
   claim if succeeds { contest.offers_what_is_plausible(result) }
 

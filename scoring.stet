@@ -138,9 +138,9 @@ pub table lookalike_ceiling(kind: Kind) -> Score {
 }
 
 // The least that a named column scores, since its cells may be in a format that isn't recognized.
-// Each floor is over the default empty score, so a named column that has no rival is suggested. For
-// numbers and booleans that takes more than the 50 that the margin would. Any cell fits a text, so
-// its floor is just what the worst points come to.
+// It's the default margin under the best that a lookalike's points come to. For numbers and
+// booleans that best is 62, before their ceiling cuts it. Going by the ceiling would give 50, which
+// only ties with staying empty. Any cell fits a text, so a named one never scores under 70 anyway.
 table named_floor(kind: Kind) -> Score {
   :text                           => 70
   :integer or :number or :boolean => 52

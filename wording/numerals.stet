@@ -1,5 +1,4 @@
-// Finds which word each number in a phrase belongs to, and notices when two phrases disagree on
-// that.
+// Finds which word each number in a phrase belongs to, and notices when two phrases disagree.
 
 import unicode
 import ./likeness
