@@ -113,6 +113,8 @@ pub proof fn shuffling_changes_no_choice(
 
     // Each match is the plain one for its applied pins, so it's enough to compare those.
     prove match_columns(fields, original.headings, original.rows, pinned.pins, options) returns _
+
+    // The shuffled table's plain match returns for the same reason.
     prove match_columns(fields, shuffled.headings, shuffled.rows, moved.pins, options) returns _
     if match_columns(
       fields, original.headings, original.rows, pinned.pins, options,

@@ -296,5 +296,7 @@ proof fn contender_is_reached(
 
   // The prices say that the rival is at least the shortfall behind, and the chain says at most.
   prove item(losses, end, end) <= 0
+
+  // So it's exactly that far behind.
   prove total(gains, best) - total(gains, rival) == contender.shortfall
 }

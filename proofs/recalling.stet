@@ -105,7 +105,7 @@ proof fn reasons_are_alike(
   facts_carry_over(second, first, inverse, order, entry.choice)
   if entry.choice.heading() is some(heading) {
     headings_carry_over(first, second, order, inverse, heading)
-    headings_carry_over(second, first, inverse, order, heading)
+    headings_carry_over(second, first, inverse, order, heading)  // And the other way.
   }
 }
 
