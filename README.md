@@ -332,8 +332,10 @@ An exclusion costs about as much as an alias.
   or about 43 million fields are refused, though memory would usually run out first.
 
 ### Claims of your own
-A claim of your own on a function that calls `match_with_memory` may not prove, since Stet then proves
-this package again inside your program, and doesn't get through the memory's part.
+A claim of your own on a function that calls this package may not prove, since Stet then proves the
+package again inside your program, and doesn't get through all of it. A simple claim about
+`match_columns` does prove, such as that a matched column exists. One about its pins or exclusions, or
+about `match_with_memory`, may not.
 
 ## What's proved
 

@@ -58,6 +58,12 @@ pub fn survey(fields: [Field], headings: [Text], rows: [List<Text>]) -> Survey {
   for done, field in fields {
     invariant every kind, known in verdicts_by_kind { are_verdicts_on(samples, kind, known) }
     invariant scores.size == done and fits.size == done and has_named_column.size == done
+
+    // The lines below imply this, but a user's program proves the sizes without them.
+    invariant every at in 0..done {
+      scores[at].size == headings.size and fits[at].size == headings.size
+    }
+
     invariant every at in 0..done { are_scores_of(fields[at], headings, rows, scores[at]) }
     invariant every at in 0..done { are_fits_of(fields[at], headings.size, rows, fits[at]) }
     invariant every at in 0..done { has_named_column[at] == has_named(fields[at], headings) }
